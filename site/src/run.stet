@@ -1,0 +1,110 @@
+// One go at a plate: a reference, and the reader's matches to it. The reference's level is private,
+// and nothing that's worked out from it but its paint leaves this file until every match is in.
+import colors { Color }
+import random { Rng }
+import ./plate { Plate, is_swapped }
+import ./scale { Level }
+
+pub const last_notch = 76
+
+// A position of the slider.
+pub type Notch = Int where 0 <= it <= last_notch
+
+// The slider covers a different stretch of the scale for each match, beginning at `lowest`, so a
+// position can't be remembered from one match to the next.
+data Trial { lowest: Int, start: Notch } where 0 <= lowest <= 100 - last_notch
+
+pub type Run {
+  pub readonly plate: Plate,
+  reference: Level,
+  trials: List<Trial>,
+  pub readonly submitted: List<Notch> = [],
+  pub readonly is_bridged: Bool = false,
+}
+  claim @trials.size == @plate.match_count
+  claim @submitted.size <= @trials.size
+  claim if @is_bridged { @submitted.size == @trials.size }
+
+// What the page needs to ask for a match. It holds nothing about the reference.
+pub data Question { index: Int, lowest: Int, start: Notch } where 0 <= lowest <= 100 - last_notch
+
+// A submitted match, beside the truth.
+pub data Match { reference: Level, chosen: Level, is_swapped: Bool, is_at_end: Bool }
+
+pub fn Run.new(plate: Plate, edit rng: Rng) -> Run {
+  claim result.plate == plate and result.submitted.is_empty()
+
+  trials = List.filled_by(plate.match_count, index => deal_trial(index, edit rng))
+  Run { plate, reference: rng.between(46, 54), trials }
+}
+
+// People stop a little short, on the side that they came from. So the slider starts low, low, high
+// and high, which gives each arrangement of the surroundings one start from either end.
+fn deal_trial(index: Int, edit rng: Rng) -> Trial {
+  from_end = rng.between(2, 12)
+  start = if index < 2 { from_end } else { last_notch - from_end }
+  Trial { lowest: rng.between(0, 100 - last_notch), start }
+}
+
+pub fn Run.reference_color(self) -> Color { @plate.scale.color(@reference) }
+
+pub fn Run.is_complete(self) -> Bool { @submitted.size == @plate.match_count }
+
+pub fn Run.question(self) -> Question? {
+  claim (result is none) == @is_complete()
+
+  trial = try @trials.get(@submitted.size)
+  Question { index: @submitted.size, lowest: trial.lowest, start: trial.start }
+}
+
+pub fn Question.level_at(self, notch: Notch) -> Level { @lowest + notch }
+
+pub fn Run.submit(edit self, notch: Notch) {
+  // Submitting is what swaps the surroundings, and it leaves the reference's color as it was.
+  claim @reference_color() == old @reference_color()
+  claim identical(self, Run { ..old self, submitted: @submitted })
+  claim if old @is_complete() {
+    identical(self, old self)
+  } else {
+    @submitted == old @submitted + [notch]
+  }
+
+  if not @is_complete() { @submitted.push(notch) }
+}
+
+// The repeats share a reference, so the answer to one would be the answer to all. This is empty
+// until the last is in.
+pub fn Run.matches(self) -> List<Match> {
+  claim result.size == if @submitted.size < @plate.match_count { 0 } else { @plate.match_count }
+  claim every i in 0..result.size {
+    result[i].reference == @reference
+      and result[i].chosen == @trials[i].lowest + @submitted[i]
+      and result[i].is_swapped == (i % 2 == 1)
+  }
+
+  if not @is_complete() { return [] }
+  List.filled_by(@submitted.size, index => Match {
+    reference: @reference,
+    chosen: @trials[index].lowest + @submitted[index],
+    is_swapped: is_swapped(index),
+    is_at_end: @submitted[index] == 0 or @submitted[index] == last_notch,
+  })
+}
+
+pub fn Run.lay_bridge(edit self) {
+  claim @reference_color() == old @reference_color()
+  claim identical(self, Run { ..old self, is_bridged: old @is_complete() })
+
+  @is_bridged = @is_complete()
+}
+
+// How many steps above the reference the reader's patch was.
+pub fn Match.miss(self) -> Int { @chosen - @reference }
+
+// While a match is still to come, two runs that differ only in their answer ask the same question
+// and give the same results.
+pub proof fn the_answer_stays_hidden(run: Run, other_answer: Level) {
+  spec other = Run { ..run, reference: other_answer }
+  claim other.question() == run.question()
+  claim if run.question() is not none { run.matches().is_empty() and other.matches().is_empty() }
+}

@@ -1,0 +1,52 @@
+fn deal(plate: Plate, seed: Int) -> Run {
+  var rng = random.new(seed)
+  Run(plate, edit rng)
+}
+
+test "the matches come out together, once the last is in" {
+  trials = [0, 10, 20, 24].map(lowest => Trial { lowest, start: 5 })
+  var run = Run { plate: :stripes, reference: 50, trials }
+  for notch in [60, 31, 76, 0] {
+    run.lay_bridge()
+    expect run.matches().is_empty() and not run.is_bridged
+    run.submit(notch)
+  }
+
+  expect run.matches().map(it => it.miss()) == [10, -9, 46, -26]
+  expect run.matches().map(it => it.is_swapped) == [false, true, false, true]
+  expect run.matches().map(it => it.is_at_end) == [false, false, true, true]
+  run.lay_bridge()
+  expect run.is_bridged
+}
+
+test "what's recorded is the level that was on show" (plate: Plate, seed: Int, notch: Notch) {
+  var run = deal(plate, seed), shown = List<Int>()
+  while run.question() is some(question) {
+    shown.push(question.level_at(notch))
+    run.submit(notch)
+  }
+
+  expect run.matches().map(it => Int(it.chosen)) == shown
+}
+
+test "a slider starts well off the answer, and goes far past it both ways" (
+  plate: Plate,
+  seed: Int,
+) {
+  run = deal(plate, seed)
+  for index, trial in run.trials {
+    gap = trial.lowest + trial.start - run.reference
+    expect if index < 2 { gap <= -10 } else { gap >= 10 }
+    expect trial.lowest <= run.reference - 22 and trial.lowest + last_notch >= run.reference + 22
+  }
+}
+
+test "the answer has no usual place on the slider" {
+  places = List.filled_by(400, seed => {
+    run = deal(:shadow, seed)
+    run.reference - run.trials[0].lowest
+  })
+
+  expect Set.of(places).size >= 28
+  expect places.all(place => places.count(other => other == place) <= 32)
+}
