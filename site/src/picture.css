@@ -1,0 +1,9 @@
+.picture {
+  display: block;
+  width: 100%;
+  height: auto;
+
+  /* These colors are the experiment, so a high-contrast theme or a printer must leave them alone. */
+  forced-color-adjust: none;
+  print-color-adjust: exact;
+}

@@ -1,0 +1,34 @@
+// What surrounds the patches, and where things are in a picture.
+import colors { Color }
+import ./plate { Plate }
+
+pub const width = 960.0
+pub const height = 560.0
+pub const middle = width / 2.0
+
+// The centers of the patches are at the height `patch_y`, and `spread` to each side of the middle.
+pub table Layout | title: Str | patch_y: F64 | spread: F64 | bridge_height: F64 {
+  grounds        | "Grounds"  | 280.0        | 240.0       | 64.0
+  stripes        | "Stripes"  | 280.0        | 240.0       | 84.0
+  floor          | "Shadow"   | 387.0        | 196.0       | 44.0
+}
+
+// Unless they're swapped, the left patch has the `first` color beside it and the right patch has
+// the `second`. On a floor they're the colors of the tiles, and the shadow is on the left.
+pub data Scene { layout: Layout, first: Color, second: Color }
+
+// Each scene is arranged so that most people see the left patch as higher on its scale than it is.
+pub table scene_for(plate: Plate) -> Scene {
+  :first_look     => Scene { layout: :grounds, first: hex("#141c38"), second: hex("#f7dc8c") }
+  :light_and_dark => Scene { layout: :grounds, first: hex("#101010"), second: hex("#dedede") }
+  :warm_and_cool  => Scene { layout: :grounds, first: hex("#8ea6fc"), second: hex("#e5ae24") }
+  :stripes        => Scene { layout: :stripes, first: hex("#f3ecd8"), second: hex("#16182b") }
+  :shadow         => Scene { layout: :floor, first: hex("#666666"), second: hex("#c8c8c8") }
+}
+
+pub fn hex(code: Str) -> Color { colors.parse(code) else panic("this isn't a color") }
+
+// The colors beside the left patch and the right one.
+pub fn Scene.sides(self, is_swapped: Bool) -> (Color, Color) {
+  if is_swapped { (@second, @first) } else { (@first, @second) }
+}
