@@ -1,17 +1,39 @@
-import ./picture { Picture }
+// The page's frame: its title, its tabs and the screen that's open.
+import widgets/tabs
+import ./matching { Matching }
 import ./plate { Plate }
-import ./scene { scene_for }
+import ./session
+
+var open_plate = Plate.first_look
 
 view Page() {
-  <main class="flow">
-    <h1>"Color Depends on Company"</h1>
-    <div class="columns">
-      for plate in Plate.all {
-        color = plate.scale.color(50)
-        <section id="plate-{plate.name}">
-          <Picture scene={scene_for(plate)} left={color} right={color}/>
-        </section>
-      }
-    </div>
-  </main>
+  <div class="page">
+    <header class="masthead">
+      <h1>"Color Depends on Company"</h1>
+      <tabs.Tabs
+        id="screens"
+        aria-label="Plates"
+        items={Plate.all}
+        selected={@open_plate}
+        on.select={@open_plate = value}
+      >
+        view label(plate) { {plate.title} }
+      </tabs.Tabs>
+    </header>
+    <main>
+      <tabs.Panel id="screens">
+        <PlateScreen key={@open_plate.name} plate={@open_plate}/>
+      </tabs.Panel>
+    </main>
+  </div>
+}
+
+view PlateScreen(plate: Plate) {
+  run = session.notebook.run(plate)
+
+  if run.question() is some(question) {
+    <Matching run={run} question={question}/>
+  } else {
+    <p>"Your matches are in."</p>
+  }
 }

@@ -34,9 +34,9 @@ pub view Floor(scene: Scene, is_swapped: Bool) {
 pub view FloorPatch(is_left: Bool) {
   <Tile column={if is_left { -2 } else { 1 }} row={patch_row}/>
 
-  (x, y) = project(if is_left { -1.82 } else { 1.82 }, F64(patch_row) + 0.88)
+  (x, y) = project(if is_left { -1.8 } else { 1.8 }, F64(patch_row) + 0.85)
 
-  <text x={x} y={y} fill="#1c1c1c" font-size="24" text-anchor="middle">
+  <text x={x} y={y} class="letter">
     if is_left { "A" } else { "B" }
   </text>
 }

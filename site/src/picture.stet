@@ -36,8 +36,10 @@ table describe(layout: Layout, is_swapped: Bool) -> Str {
 }
 
 view Grounds(sides: (Color, Color)) {
-  <rect class="left-ground" width={width} height={height} fill="{sides.0}"/>
-  <rect class="right-ground" x={middle} width={middle} height={height} fill="{sides.1}"/>
+  <g shape-rendering="crispEdges">
+    <rect class="left-ground" width={middle} height={height} fill="{sides.0}"/>
+    <rect class="right-ground" x={middle} width={middle} height={height} fill="{sides.1}"/>
+  </g>
 }
 
 // The left patch's bars cover even stripes, so it's the odd ones that run beside them.

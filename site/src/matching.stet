@@ -1,0 +1,97 @@
+// A plate while it's being matched.
+import icons { Icon }
+import ./essays
+import ./patch_labels { PatchLabels }
+import ./picture { Picture }
+import ./plate { is_swapped }
+import ./run { Notch, Question, Run, last_notch }
+import ./scene { scene_for }
+import ./session
+
+pub view Matching(run: Run, question: Question) {
+  <div class="spread">
+    <section class="prose lead">
+      <h2>{essays.headline(run.plate)}</h2>
+      <p>{essays.invitation(run.plate)}</p>
+      <p><strong>{essays.instruction(run.plate)}</strong></p>
+    </section>
+    <Bench key="{question.index} {question.lowest} {question.start}" run={run} question={question}/>
+    <section class="prose rest">
+      if run.plate.match_count > 1 {
+        <Progress index={question.index} count={run.plate.match_count}/>
+      }
+      <p class="aside">
+        "Go by how it looks. If you correct for a trick that you expect, you'll measure your guess and not your eye."
+      </p>
+    </section>
+  </div>
+}
+
+view Bench(run: Run, question: Question) {
+  var notch: Notch = question.start
+
+  // An untouched slider can't be submitted, or a double click would count as two matches.
+  var is_touched = false
+
+  fn move_to(position: Int) {
+    @notch = position.clamp(0, last_notch)
+    @is_touched = true
+  }
+
+  fn submit() {
+    if not @is_touched { return }
+    session.submit(run, @notch)
+    Window.focus("your-patch")
+  }
+
+  (scale, scene) = (run.plate.scale, scene_for(run.plate))
+
+  <form class="bench" on.submit={submit()}>
+    <div>
+      <Picture
+        scene={scene}
+        is_swapped={is_swapped(question.index)}
+        left={run.reference_color()}
+        right={scale.color(question.level_at(@notch))}
+      />
+      <PatchLabels layout={scene.layout}/>
+    </div>
+    <div class="controls">
+      <div class="adjuster">
+        <button type="button" class="ghost" on.click={move_to(@notch - 1)}>
+          <Icon name={icons.chevron_left}/><span>{scale.less}</span>
+        </button>
+        <input
+          type="range"
+          id="your-patch"
+          aria-label="Your patch"
+          min="0"
+          max={last_notch}
+          value={@notch}
+          on.input={move_to(value)}
+          on.keydown.enter.prevent={submit()}
+        />
+        <button type="button" class="ghost" on.click={move_to(@notch + 1)}>
+          <span>{scale.more}</span><Icon name={icons.chevron_right}/>
+        </button>
+      </div>
+      <button class="primary" disabled={not @is_touched}>"They look the same"</button>
+    </div>
+  </form>
+}
+
+view Progress(index: Int, count: Int) {
+  <div class="progress">
+    <div class="pips" aria-hidden="true">
+      for pip in 0..count {
+        <span class.done={pip < index} class.current={pip == index}></span>
+      }
+    </div>
+    <p role="status">
+      <strong>"Match {index + 1} of {count}."</strong>
+      if index > 0 {
+        " The surroundings have changed sides. The reference hasn't changed at all."
+      }
+    </p>
+  </div>
+}

@@ -1,0 +1,86 @@
+import test_tabs { css, open_tab, role }
+import ./plate { Plate }
+import ./reader { adjust, fill, level_of, open_screen, submit_misses }
+
+with test_tabs
+
+test "the reference keeps its paint through every adjustment and every swap" {
+  tab = open_tab("/")
+  for plate in Plate.all {
+    open_screen(tab, plate.title)
+    reference = fill(tab, ".left-patch")
+    for _ in 0..plate.match_count {
+      expect fill(tab, ".left-patch") == reference
+      adjust(tab, plate, 7)
+      expect fill(tab, ".left-patch") == reference
+      tab.click("They look the same")
+    }
+  }
+}
+
+test "the surroundings change sides after each match" {
+  tab = open_tab("/")
+  open_screen(tab, "Light and dark")
+  for index, ground in ["#101010ff", "#dededeff", "#101010ff", "#dededeff"] {
+    expect tab.texts(css("[role=status] strong")) == ["Match {index + 1} of 4."]
+    expect fill(tab, ".left-ground") == ground and fill(tab, ".right-ground") != ground
+    submit_misses(tab, :light_and_dark, [1])
+  }
+
+  open_screen(tab, "Stripes")
+  expect fill(tab, ".odd-stripes") == "#f3ecd8ff"
+  submit_misses(tab, :stripes, [1])
+  expect fill(tab, ".even-stripes") == "#f3ecd8ff"
+
+  open_screen(tab, "Shadow")
+  expect tab.attribute(css(".floor"), "transform") == "translate(0 0) scale(1 1)"
+  submit_misses(tab, :shadow, [1])
+  expect tab.attribute(css(".floor"), "transform") == "translate(960 0) scale(-1 1)"
+}
+
+test "nothing on the page tells a right setting from a wrong one" {
+  tab = open_tab("/")
+  for plate in Plate.all {
+    open_screen(tab, plate.title)
+    screens = [0, 1, -9].map(miss => {
+      adjust(tab, plate, miss)
+      tab.screen().replace("\"{tab.value("Your patch")}\"", "")
+    })
+
+    expect screens[0] == screens[1] and screens[0] == screens[2]
+  }
+}
+
+test "the buttons move the patch by a step, and stop at the slider's ends" {
+  tab = open_tab("/")
+  start = level_of(tab, :first_look, ".right-patch")
+  tab.click("lighter")
+  expect level_of(tab, :first_look, ".right-patch") == start + 1
+  tab.click("darker")
+  expect level_of(tab, :first_look, ".right-patch") == start
+  for (end, button) in [("0", "darker"), ("76", "lighter")] {
+    tab.type("Your patch", end)
+    tab.click(button)
+    expect tab.value("Your patch") == end
+  }
+}
+
+test "a double click or a second Enter submits one match" {
+  tab = open_tab("/")
+  open_screen(tab, "Stripes")
+  expect tab.is_disabled("They look the same")
+  adjust(tab, :stripes, 3)
+  tab.double_click("They look the same")
+  expect tab.is_visible("Match 2 of 4.")
+  adjust(tab, :stripes, 3)
+  tab.press("enter")
+  tab.press("enter")
+  expect tab.is_visible("Match 3 of 4.") and tab.is_focused("Your patch")
+}
+
+test "a reader who comes back to where the slider started can submit that" {
+  tab = open_tab("/")
+  tab.click("lighter")
+  tab.click("darker")
+  expect tab.is_enabled("They look the same")
+}
