@@ -98,3 +98,8 @@ input[type=range]::-moz-range-thumb {
   border-radius: 50%;
   background: var(--foreground);
 }
+
+.tools, .tools label { font-size: 0.875rem; font-weight: 400; }
+.picker, .fader { display: flex; align-items: center; gap: 0.6rem; white-space: nowrap; }
+.fader { flex: 1 1 16rem; }
+.fader input { flex: 1; }

@@ -2,6 +2,7 @@
 import widgets/tabs
 import ./matching { Matching }
 import ./plate { Plate }
+import ./reveal { Reveal }
 import ./session
 
 var open_plate = Plate.first_look
@@ -34,6 +35,6 @@ view PlateScreen(plate: Plate) {
   if run.question() is some(question) {
     <Matching run={run} question={question}/>
   } else {
-    <p>"Your matches are in."</p>
+    <Reveal run={run}/>
   }
 }

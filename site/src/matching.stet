@@ -41,7 +41,8 @@ view Bench(run: Run, question: Question) {
   fn submit() {
     if not @is_touched { return }
     session.submit(run, @notch)
-    Window.focus("your-patch")
+    is_last = question.index + 1 == run.plate.match_count
+    Window.focus(if is_last { "bridge" } else { "your-patch" })
   }
 
   (scale, scene) = (run.plate.scale, scene_for(run.plate))

@@ -10,7 +10,10 @@
   margin: 0;
   font-size: 0.875rem;
   color: var(--muted-foreground);
+  text-align: center;
   white-space: nowrap;
 }
 
 .patch-labels b { color: var(--foreground); }
+.patch-labels.tall { height: 3rem; }
+.rgb { display: block; color: var(--foreground); font-variant-numeric: tabular-nums; }

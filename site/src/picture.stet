@@ -9,14 +9,25 @@ const stripe_height = 14.0
 const stripe_count = 40
 const bar_width = 200.0
 
-pub view Picture(scene: Scene, left: Color, right: Color, is_swapped: Bool = false) {
+// A bridge that has come this many percent of the way overlaps the right patch, in every layout.
+pub const joining_reach = 90
+
+// `reach` is how far the bridge has come and `fade` how far the surroundings have gone, in percent.
+pub view Picture(
+  scene: Scene,
+  left: Color,
+  right: Color,
+  is_swapped: Bool = false,
+  reach: Int = 0,
+  fade: Int = 0,
+) {
   <svg
     class="picture"
     viewBox="0 0 {width} {height}"
     role="img"
     aria-label={describe(scene.layout, is_swapped)}
   >
-    <g class="surroundings">
+    <g class="surroundings" opacity={F64(100 - fade) / 100.0}>
       match scene.layout {
         :grounds => <Grounds sides={scene.sides(is_swapped)}/>
         :stripes => <Stripes sides={scene.sides(is_swapped)}/>
@@ -25,6 +36,9 @@ pub view Picture(scene: Scene, left: Color, right: Color, is_swapped: Bool = fal
     </g>
     <g class="left-patch" fill="{left}"><Patch layout={scene.layout} is_left={true}/></g>
     <g class="right-patch" fill="{right}"><Patch layout={scene.layout} is_left={false}/></g>
+    if reach > 0 {
+      <Bridge layout={scene.layout} left={left} right={right} reach={reach}/>
+    }
   </svg>
 }
 
@@ -74,5 +88,28 @@ view Bars(x: F64, first_stripe: Int) {
       y = F64(first_stripe + 2 * bar) * stripe_height
       <rect x={x - bar_width / 2.0} y={y} width={bar_width} height={stripe_height}/>
     }
+  </g>
+}
+
+// A strip of the left patch's paint, on its way to the center of the right patch.
+view Bridge(layout: Layout, left: Color, right: Color, reach: Int) {
+  (x, y) = (middle - layout.spread, layout.patch_y - layout.bridge_height / 2.0)
+  length = 2.0 * layout.spread * F64(reach) / 100.0
+
+  <g shape-rendering="crispEdges">
+    // The gaps between bars are filled where the bridge lands, so that solid paint meets solid
+    // paint.
+    if layout == :stripes and reach >= joining_reach {
+      bars_x = middle + layout.spread - bar_width / 2.0
+      <rect
+        class="landing"
+        x={bars_x}
+        y={y}
+        width={bar_width}
+        height={layout.bridge_height}
+        fill="{right}"
+      />
+    }
+    <rect class="bridge" x={x} y={y} width={length} height={layout.bridge_height} fill="{left}"/>
   </g>
 }

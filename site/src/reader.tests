@@ -32,3 +32,8 @@ pub fn submit_misses(tab: BrowserTab, plate: Plate, misses: [Int]) {
     tab.click("They look the same")
   }
 }
+
+pub fn measure(tab: BrowserTab, plate: Plate, misses: [Int]) {
+  submit_misses(tab, plate, misses)
+  tab.type("Bridge", "100")
+}

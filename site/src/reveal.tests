@@ -1,0 +1,112 @@
+import test_tabs { css, open_tab }
+import ./plate { Plate }
+import ./reader { fill, measure, open_screen, submit_misses }
+
+with test_tabs
+
+// Turns "#0a141eff" into "R 10 G 20 B 30".
+fn spelled_out(paint: Str) -> Text {
+  channels = [1, 3, 5].map(at => paint[at..at + 2].parse_digits(16) else panic("that isn't hex"))
+  "R {channels[0]} G {channels[1]} B {channels[2]}"
+}
+
+test "there's no bridge until the last match is in, and no figures until it lands" {
+  tab = open_tab("/")
+  for plate in Plate.all {
+    open_screen(tab, plate.title)
+    for _ in 0..plate.match_count {
+      expect tab.count(css("#bridge, .bridge, .rgb, .tools")) == 0
+      submit_misses(tab, plate, [6])
+    }
+
+    tab.type("Bridge", "60")
+    expect tab.count(css(".bridge")) == 1 and tab.count(css(".rgb, .tools")) == 0
+    tab.type("Bridge", "90")
+    expect tab.count(css("#bridge, .bridge, .rgb, .tools")) == 5
+  }
+}
+
+test "the bridge and the figures are of the paints that were matched" {
+  tab = open_tab("/")
+  open_screen(tab, "Stripes")
+  reference = fill(tab, ".left-patch")
+  chosen = [9, -4, 12, -7].map(miss => {
+    reader.adjust(tab, :stripes, miss)
+    seen = (fill(tab, ".right-patch"), fill(tab, ".odd-stripes"))
+    tab.click("They look the same")
+    seen
+  })
+
+  expect fill(tab, ".right-patch") == chosen[3].0
+  tab.type("Bridge", "100")
+  for index, (paint, stripes) in chosen {
+    tab.click("Show match {index + 1}")
+    expect fill(tab, ".left-patch") == reference and fill(tab, ".bridge") == reference
+    expect fill(tab, ".right-patch") == paint and fill(tab, ".landing") == paint
+    expect fill(tab, ".odd-stripes") == stripes
+    expect tab.texts(css(".rgb")) == [spelled_out(reference), spelled_out(paint)]
+  }
+}
+
+test "fading and shadowing touch only the surroundings, which lie under the patches" {
+  tab = open_tab("/")
+  measure(tab, :shadow, [9, -4, 12, -7])
+  reference = fill(tab, ".left-patch")
+  tab.type("Fade the surroundings", "75")
+  expect tab.attribute(css(".surroundings"), "opacity") == "0.25"
+  expect fill(tab, ".left-patch") == reference and reference.ends_with("ff")
+  expect tab.count(css(".surroundings .shadow")) == 1
+  expect tab.count(css(".picture > .surroundings + .left-patch + .right-patch")) == 1
+}
+
+test "the true match takes the place of the reader's, and gives it back" {
+  tab = open_tab("/")
+  measure(tab, :first_look, [8])
+  chosen = fill(tab, ".right-patch")
+  tab.click("Show the true match")
+  expect fill(tab, ".right-patch") == fill(tab, ".left-patch")
+  expect tab.has_text(css(".patch-labels"), "The true match")
+  tab.click("Show the true match")
+  expect fill(tab, ".right-patch") == chosen
+}
+
+test "a mouse drags the bridge from the center of one patch to the center of the other" {
+  tab = open_tab("/")
+  for plate in [Plate.first_look, :stripes, :shadow] {
+    submit_misses(tab, plate, List.filled(plate.match_count, 5))
+    stage = tab.bounding_box(css(".stage"))
+    (from, to) = (tab.bounding_box(css(".left-patch")), tab.bounding_box(css(".right-patch")))
+    y = from.y + from.height / 2.0 - stage.y
+    tab.point_at(css(".stage"), from.x + from.width / 2.0 - stage.x, y)
+    tab.pointer_down()
+    tab.point_at(css(".stage"), to.x + to.width / 2.0 - stage.x, y)
+    tab.pointer_up()
+    bridge = tab.bounding_box(css(".bridge"))
+    expect bridge.x.is_near(from.x + from.width / 2.0, 6.0)
+    expect (bridge.x + bridge.width).is_near(to.x + to.width / 2.0, 6.0)
+    expect tab.count(css(".rgb")) == 2
+  }
+}
+
+test "a finger that's interrupted halfway reveals nothing, and can go on" {
+  tab = open_tab("/")
+  tab.resize(390, 800)
+  submit_misses(tab, :first_look, [5])
+  tab.finger_down(css(".stage"), 90.0, 105.0)
+  tab.finger_move(css(".stage"), 180.0, 105.0)
+  tab.cancel_touch()
+  expect tab.count(css(".bridge")) == 1 and tab.count(css(".rgb")) == 0
+  tab.finger_down(css(".stage"), 180.0, 105.0)
+  tab.finger_move(css(".stage"), 290.0, 110.0)
+  tab.finger_up()
+  expect tab.count(css(".rgb")) == 2
+}
+
+test "the keys alone make a match and lay its bridge" {
+  tab = open_tab("/")
+  tab.press_in("Your patch", "right")
+  tab.press("enter")
+  expect tab.is_focused("Bridge")
+  tab.press("end")
+  expect tab.count(css(".rgb")) == 2
+}
