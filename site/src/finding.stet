@@ -1,0 +1,83 @@
+// Puts a reader's matches into words. Whether there's an effect is left to `Tally.verdict`.
+import ./essays
+import ./plate { Plate }
+import ./run { Match }
+import ./scale { Scale }
+import ./tally { Tally }
+
+pub data Finding { headline: Text, account: Text, conclusion: Text }
+
+pub fn Finding.of(plate: Plate, matches: [Match]) -> Finding {
+  require not matches.is_empty()
+
+  tally = Tally.of(matches) else return single_match(plate.scale, matches[0])
+  culprit = essays.terms(plate).culprit
+  moved = "{culprit} moved you {figures(tally).bias} steps"
+  (headline, conclusion) = match tally.verdict() {
+    :usual_effect => ("{moved}.", usual_effect(plate))
+    :reverse_effect => ("{moved}, the unusual way.", reverse_effect(plate))
+    :no_claim => (Text("No effect to claim here."), no_claim(plate, matches))
+  }
+
+  Finding { headline, account: account(plate, matches), conclusion }
+}
+
+pub data Figures { bias: Text, scatter: Text }
+
+// These have one decimal place, or more if that's what it takes to show which is larger.
+pub fn figures(tally: Tally) -> Figures {
+  (bias, scatter) = (tally.bias().abs(), tally.scatter())
+  places = [1, 2, 3, 4].first_where(it => bias.to_fixed(it) != scatter.to_fixed(it)) else 1
+  Figures { bias: bias.to_fixed(places), scatter: scatter.to_fixed(places) }
+}
+
+pub fn miss_text(scale: Scale, made: Match) -> Text {
+  if made.miss() == 0 { return "exactly right" }
+  "{made.miss().abs().with_noun("step", "steps")} {scale.direction(made.miss())}"
+}
+
+fn single_match(scale: Scale, made: Match) -> Finding {
+  Finding {
+    headline: "Yours is {miss_text(scale, made)}.",
+    account: if made.miss() == 0 {
+      "The bridge joins your patch without a seam."
+    } else {
+      "The seam at the end of the bridge is the real difference. From black to white is 100 steps."
+    },
+    conclusion: "One match can't tell a steady bias from luck, so it shows nothing about your eye yet. The next plate can.",
+  }
+}
+
+fn account(plate: Plate, matches: [Match]) -> Text {
+  terms = essays.terms(plate)
+  usual = matches.filter(it => not it.is_swapped).map(it => miss_text(plate.scale, it))
+  swapped = matches.filter(it => it.is_swapped).map(it => miss_text(plate.scale, it))
+  "With the reference {terms.usual_place}, your matches were {usual.join(" and ")}. "
+    + "With it {terms.swapped_place}, they were {swapped.join(" and ")}."
+}
+
+fn usual_effect(plate: Plate) -> Text {
+  "{how_it_looked(plate, plate.scale.more)} {essays.explanation(plate)}"
+}
+
+fn reverse_effect(plate: Plate) -> Text {
+  "{how_it_looked(plate, plate.scale.less)} That's the opposite of {essays.terms(plate).effect}. "
+    + "It can come of knowing the trick, and correcting too far."
+}
+
+fn how_it_looked(plate: Plate, direction: Str) -> Text {
+  "To you, the same paint looked {direction} {essays.terms(plate).usual_place}."
+}
+
+fn no_claim(plate: Plate, matches: [Match]) -> Text {
+  reason: Text = if matches.all(it => it.miss() == 0) {
+    "You have no bias and no scatter."
+  } else if matches.all(it => it.miss() > 0) or matches.all(it => it.miss() < 0) {
+    "You went {plate.scale.direction(matches[0].miss())} whichever way round the picture was, "
+      + "as a habit or an unevenly lit screen would make you."
+  } else {
+    "Your bias is no larger than your scatter, so it could be just shaky matching."
+  }
+
+  "{reason} This plate looks for {essays.terms(plate).effect}, and these four matches don't show it."
+}

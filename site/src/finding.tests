@@ -1,0 +1,55 @@
+fn finding_for(plate: Plate, misses: [Int]) -> Finding {
+  matches = List.filled_by(misses.size, i => Match {
+    reference: 50,
+    chosen: 50 + misses[i],
+    is_swapped: i == 1 or i == 3,
+    is_at_end: false,
+  })
+
+  Finding.of(plate, matches)
+}
+
+expect finding_for(:first_look, [30]).headline == "Yours is 30 steps lighter."
+expect finding_for(:first_look, [30]).conclusion.contains("it shows nothing about your eye yet")
+expect finding_for(:first_look, [-1]).headline == "Yours is 1 step darker."
+expect finding_for(:first_look, [0]).account == "The bridge joins your patch without a seam."
+
+test "an effect is explained with the reader's own matches" {
+  found = finding_for(:warm_and_cool, [12, -8, 10, -14])
+  expect found.headline == "The hues moved you 11.0 steps."
+  expect found.account
+    == "With the reference on blue, your matches were 12 steps yellower and "
+      + "10 steps yellower. With it on yellow, they were 8 steps bluer and 14 steps bluer."
+  expect found.conclusion.starts_with("To you, the same paint looked yellower on blue. A ground")
+}
+
+test "a reversed effect isn't given the textbook's explanation" {
+  found = finding_for(:shadow, [-5, 5, -6, 4])
+  expect found.headline == "The shadow moved you 5.0 steps, the unusual way."
+  expect found.conclusion.contains("looked darker in the shadow. That's the opposite")
+}
+
+test "each way of showing no effect gets its own reason" {
+  for (misses, reason) in [
+    ([0, 0, 0, 0], "You have no bias and no scatter."),
+    ([-9, -7, -8, -9], "You went darker whichever way round"),
+    ([20, 6, -3, -9], "Your bias is no larger than your scatter"),
+  ] {
+    found = finding_for(:stripes, misses)
+    expect found.headline == "No effect to claim here." and found.conclusion.starts_with(reason)
+  }
+}
+
+test "a close call is shown to enough places" {
+  tally = Tally { first: 0, second: 1, third: 3, fourth: 3 }
+  expect figures(tally) == Figures { bias: "1.8", scatter: "1.5" }
+  close = Tally { first: 1, second: 1, third: 3, fourth: 8 }
+  expect figures(close) == Figures { bias: "3.25", scatter: "3.30" }
+}
+
+test "a reader who compares the two figures reaches the page's verdict" (tally: Tally) {
+  shown = figures(tally)
+  [bias, scatter] = [shown.bias, shown.scatter].filter_map(it => it.to_float())
+    else panic("a figure isn't a number")
+  expect (bias > scatter) == (tally.verdict() != :no_claim)
+}
