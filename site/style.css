@@ -28,7 +28,7 @@ html, body { background: var(--paper); }
 .masthead {
   display: flex;
   flex-wrap: wrap;
-  align-items: baseline;
+  align-items: center;
   justify-content: space-between;
   gap: 0.25rem 2rem;
   padding-top: 1.1rem;
@@ -40,6 +40,10 @@ html, body { background: var(--paper); }
 .masthead [role=tablist] { flex-wrap: wrap; gap: 0 1.1rem; border: 0; box-shadow: none; }
 .masthead [role=tab] { font-size: 0.9375rem; gap: 0.4rem; }
 [role=tabpanel] { padding: 0; }
+main:focus-visible { outline: none; }
+
+.emblem { display: grid; place-items: center; width: 1.5rem; height: 1rem; }
+.emblem svg { width: 0.8rem; height: 0.8rem; padding: 1px; border-radius: 50%; background: white; color: black; stroke-width: 3.5; }
 
 /* A spread has a picture and its controls, with words beside them or else above and below. */
 
@@ -103,3 +107,4 @@ input[type=range]::-moz-range-thumb {
 .picker, .fader { display: flex; align-items: center; gap: 0.6rem; white-space: nowrap; }
 .fader { flex: 1 1 16rem; }
 .fader input { flex: 1; }
+.onward { display: flex; flex-wrap: wrap; align-items: center; gap: 0.5rem; font-size: 1rem; }

@@ -1,32 +1,52 @@
 // The page's frame: its title, its tabs and the screen that's open.
+import icons { Icon }
+import widgets/dialog
 import widgets/tabs
 import ./matching { Matching }
 import ./plate { Plate }
 import ./reveal { Reveal }
+import ./scene { scene_for }
+import ./screen { NextButton, Screen }
 import ./session
-
-var open_plate = Plate.first_look
 
 view Page() {
   <div class="page">
-    <header class="masthead">
+    <header class="masthead" id="masthead">
       <h1>"Color Depends on Company"</h1>
       <tabs.Tabs
         id="screens"
         aria-label="Plates"
-        items={Plate.all}
-        selected={@open_plate}
-        on.select={@open_plate = value}
+        items={screen.screens}
+        selected={screen.current}
+        on.select={screen.select(value)}
       >
-        view label(plate) { {plate.title} }
+        view label(item) { <TabLabel item={item}/> }
       </tabs.Tabs>
     </header>
-    <main>
+    <main id="screen" tabindex="-1">
       <tabs.Panel id="screens">
-        <PlateScreen key={@open_plate.name} plate={@open_plate}/>
+        match screen.current {
+          :plate(plate) => <PlateScreen key={plate.name} plate={plate}/>
+        }
       </tabs.Panel>
     </main>
+    <dialog.ConfirmDialog/>
   </div>
+}
+
+view TabLabel(item: Screen) {
+  if item is :plate(plate) {
+    scene = scene_for(plate)
+    <span
+      class="emblem"
+      style.background="linear-gradient(90deg, {scene.first} 50%, {scene.second} 50%)"
+    >
+      if session.notebook.run(plate).is_bridged {
+        <Icon name={icons.check}/><span class="sr-only">"Done: "</span>
+      }
+    </span>
+  }
+  {item.title()}
 }
 
 view PlateScreen(plate: Plate) {
@@ -35,6 +55,8 @@ view PlateScreen(plate: Plate) {
   if run.question() is some(question) {
     <Matching run={run} question={question}/>
   } else {
-    <Reveal run={run}/>
+    <Reveal run={run}>
+      if session.notebook.first_unfinished() is some(next) { <NextButton to={:plate(next)}/> }
+    </Reveal>
   }
 }

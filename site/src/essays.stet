@@ -29,15 +29,15 @@ pub data Terms { culprit: Str, effect: Str, usual_place: Str, swapped_place: Str
 
 pub table terms(plate: Plate) -> Terms {
   :first_look or :light_and_dark => Terms { culprit: "The grounds", effect: "lightness contrast", usual_place: "on the dark ground", swapped_place: "on the light ground" }
-  :warm_and_cool => Terms { culprit: "The hues", effect: "color contrast", usual_place: "on blue", swapped_place: "on yellow" }
-  :stripes => Terms { culprit: "The stripes", effect: "White's illusion", usual_place: "between light stripes", swapped_place: "between dark stripes" }
-  :shadow => Terms { culprit: "The shadow", effect: "the checker shadow illusion", usual_place: "in the shadow", swapped_place: "in the light" }
+  :warm_and_cool                 => Terms { culprit: "The hues", effect: "color contrast", usual_place: "on blue", swapped_place: "on yellow" }
+  :stripes                       => Terms { culprit: "The stripes", effect: "White's illusion", usual_place: "between light stripes", swapped_place: "between dark stripes" }
+  :shadow                        => Terms { culprit: "The shadow", effect: "the checker shadow illusion", usual_place: "in the shadow", swapped_place: "in the light" }
 }
 
 // Only a reader who has shown the usual effect is given its explanation.
 pub table explanation(plate: Plate) -> Str {
   :first_look or :light_and_dark => "Your eye reports how a patch compares with its neighbors, more than how much light it sends. So a gray that you chose on a white artboard has to be chosen again for a dark theme."
-  :warm_and_cool => "A ground subtracts its own hue from whatever lies on it. Chevreul met this at the Gobelins tapestry works in the 1820s, when wools that were blamed on bad dye turned out to have the wrong neighbors."
-  :stripes => "Here the bars move toward the stripes beside them, where plain contrast would push them away. Michael White published this in 1979, and its cause is still argued over. Judge thin lines and small type at their real size."
-  :shadow => "Your eye allows for a shadow, to work out what the surface under it must be. That's why paper looks white at dusk, and why a painter has to mix a shaded white much darker than it seems."
+  :warm_and_cool                 => "A ground subtracts its own hue from whatever lies on it. Chevreul met this at the Gobelins tapestry works in the 1820s, when wools that were blamed on bad dye turned out to have the wrong neighbors."
+  :stripes                       => "Here the bars move toward the stripes beside them, where plain contrast would push them away. Michael White published this in 1979, and its cause is still argued over. Judge thin lines and small type at their real size."
+  :shadow                        => "Your eye allows for a shadow, to work out what the surface under it must be. That's why paper looks white at dusk, and why a painter has to mix a shaded white much darker than it seems."
 }

@@ -5,7 +5,7 @@ import ./run { Match }
 import ./scale { Scale }
 import ./tally { Tally }
 
-pub data Finding { headline: Text, account: Text, conclusion: Text }
+pub data Finding { headline: Text, account: Text, conclusion: Text, caveat: Text? = none }
 
 pub fn Finding.of(plate: Plate, matches: [Match]) -> Finding {
   require not matches.is_empty()
@@ -19,7 +19,13 @@ pub fn Finding.of(plate: Plate, matches: [Match]) -> Finding {
     :no_claim => (Text("No effect to claim here."), no_claim(plate, matches))
   }
 
-  Finding { headline, account: account(plate, matches), conclusion }
+  Finding { headline, account: account(plate, matches), conclusion, caveat: caveat(matches) }
+}
+
+fn caveat(matches: [Match]) -> Text? {
+  count = matches.count(it => it.is_at_end)
+  if count == 0 { return none }
+  "The slider was at its end for {count.with_noun("match", "matches")}, so these figures are rough."
 }
 
 pub data Figures { bias: Text, scatter: Text }

@@ -58,8 +58,8 @@ view Grounds(sides: (Color, Color)) {
 
 // The left patch's bars cover even stripes, so it's the odd ones that run beside them.
 view Stripes(sides: (Color, Color)) {
-  <rect class="odd-stripes" width={width} height={height} fill="{sides.0}"/>
   <g class="even-stripes" fill="{sides.1}" shape-rendering="crispEdges">
+    <rect class="odd-stripes" width={width} height={height} fill="{sides.0}"/>
     for stripe in 0..stripe_count by 2 {
       <rect y={F64(stripe) * stripe_height} width={width} height={stripe_height}/>
     }

@@ -1,23 +1,50 @@
 // A plate once its matches are in: first the bridge, and then what it showed.
 import ./bridge_handle { BridgeHandle }
+import ./chart { Chart, extent_of }
+import ./finding { Finding }
 import ./patch_labels { PatchLabels }
 import ./picture { Picture, joining_reach }
 import ./run { Run }
 import ./scene { scene_for }
 import ./session
+import ./tally { Tally }
 
-pub view Reveal(run: Run) {
+// `children` is the way on to the next screen.
+pub view Reveal(run: Run, children: view()) {
+  finding = Finding.of(run.plate, run.matches())
+
   <div class="spread">
     <Bench run={run}/>
     <section class="prose lead" aria-live="polite">
-      if not run.is_bridged {
+      if run.is_bridged {
+        <h2>{finding.headline}</h2>
+        <p>{finding.account}</p>
+      } else {
         <h2>"They look the same. Are they?"</h2>
         <p><strong>"Drag a bridge from A across to B."</strong></p>
         <p>
-          "It's a strip of the reference's own paint, one flat color from end to end. If your match is true, it will join your patch without a seam."
+          "It's a strip of the reference's own paint, one flat color from end to end. "
+          "If your match is true, it will join your patch without a seam."
         </p>
       }
     </section>
+    if run.is_bridged {
+      <section class="prose rest">
+        if Tally.of(run.matches()) is some(tally) {
+          <Chart tally={tally} extent={extent_of([tally])}/>
+          <p class="aside">
+            "Bias is your average miss in the direction of the push. Scatter is how much your "
+            "matches disagree. It's an effect only if the bar clears the band."
+          </p>
+        }
+        <p>{finding.conclusion}</p>
+        if finding.caveat is some(caveat) { <p class="aside caveat">{caveat}</p> }
+        <div class="onward">
+          children()
+          <button class="ghost" on.click={session.try_again(run.plate)}>"Try again"</button>
+        </div>
+      </section>
+    }
   </div>
 }
 

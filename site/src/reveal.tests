@@ -110,3 +110,43 @@ test "the keys alone make a match and lay its bridge" {
   tab.press("end")
   expect tab.count(css(".rgb")) == 2
 }
+
+test "the finding waits for the bridge, and leads to the next plate" {
+  tab = open_tab("/")
+  submit_misses(tab, :first_look, [8])
+  expect tab.texts(css("h2")) == ["They look the same. Are they?"]
+  tab.type("Bridge", "100")
+  expect tab.texts(css("h2")) == ["Yours is 8 steps lighter."] and tab.count(css(".chart")) == 0
+  tab.click("Next: Light and dark")
+  expect tab.is_visible("Match 1 of 4.")
+  measure(tab, :light_and_dark, [12, -8, 10, -14])
+  expect tab.texts(css("h2")) == ["The grounds moved you 11.0 steps."]
+  expect tab.count(css(".chart")) == 1 and tab.count(css(".caveat")) == 0
+}
+
+test "a reader who shoves the slider to its end is told so, and is shown no effect" {
+  tab = open_tab("/")
+  open_screen(tab, "Shadow")
+  for _ in 0..4 {
+    tab.type("Your patch", "76")
+    tab.click("They look the same")
+  }
+
+  tab.type("Bridge", "100")
+  expect tab.texts(css("h2")) == ["No effect to claim here."]
+  expect tab.has_text(css(".caveat"), "The slider was at its end for 4 matches")
+}
+
+test "trying again asks first, and then seals the plate again" {
+  tab = open_tab("/")
+  measure(tab, :first_look, [8])
+  tab.click("Try again")
+  tab.click("Cancel")
+  expect tab.is_visible("Yours is 8 steps lighter.")
+  tab.click("Try again")
+  tab.click("Erase and try again")
+  submit_misses(tab, :first_look, [-2])
+  expect tab.count(css(".bridge, .rgb")) == 0
+  tab.type("Bridge", "100")
+  expect tab.is_visible("Yours is 2 steps darker.")
+}

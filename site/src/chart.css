@@ -1,0 +1,18 @@
+.chart { --bias: #c2431f; --band: #d2d2d0; margin: 0; font: 0.8125rem/1.4 var(--font-sans); }
+svg { display: block; width: 100%; height: 68px; overflow: visible; }
+
+.band { fill: var(--band); }
+.axis { stroke: #777; }
+.bias { stroke: var(--bias); stroke-width: 8; }
+.dot { fill: var(--foreground); stroke: var(--foreground); stroke-width: 1.5; }
+.dot.swapped { fill: var(--paper); }
+
+.ticks { display: grid; grid-template-columns: 1fr auto 1fr; font-size: 0.75rem; color: var(--muted-foreground); }
+.ticks :last-child { text-align: right; }
+
+figcaption { display: flex; flex-wrap: wrap; gap: 0.1rem 0.8rem; margin-top: 0.4rem; font: inherit; color: inherit; }
+figcaption span::before { content: ""; display: inline-block; width: 0.6rem; height: 0.6rem; margin-right: 0.3rem; }
+.bias-key::before { background: var(--bias); }
+.band-key::before { background: var(--band); }
+.dot-key::before { background: var(--foreground); border: 1.5px solid var(--foreground); border-radius: 50%; }
+.dot-key.swapped::before { background: none; }

@@ -1,0 +1,61 @@
+// The verdict as a picture. There's an effect if the bias's bar gets out of the scatter's band.
+import ./finding { figures }
+import ./plate { is_swapped }
+import ./tally { Tally }
+
+// How many steps an axis needs on each side of zero to hold all of these, as a multiple of ten.
+pub fn extent_of(tallies: [Tally]) -> Int {
+  var extent = 10
+  for tally in tallies {
+    while tally.scatter() >= F64(extent) or tally.pulls().any(pull => pull.abs() >= extent) {
+      extent += 10
+    }
+  }
+
+  extent
+}
+
+fn percent_across(steps: F64, extent: Int) -> F64 {
+  (50.0 + 50.0 * steps / F64(extent)).round_to(1)
+}
+
+pub view Chart(tally: Tally, extent: Int) {
+  shown = figures(tally)
+  band_edge = percent_across(-tally.scatter(), extent)
+  bias_end = percent_across(tally.bias(), extent)
+
+  <figure class="chart">
+    <svg
+      role="img"
+      aria-label="Four matches, with a bias of {shown.bias} steps and a scatter of {shown.scatter}"
+    >
+      <rect
+        class="band"
+        x="{band_edge}%"
+        width="{(100.0 - 2.0 * band_edge).round_to(1)}%"
+        height="64"
+      />
+      <line class="axis" x1="0" x2="100%" y1="64" y2="64"/>
+      <line class="axis" x1="50%" x2="50%" y1="0" y2="68"/>
+      for index, pull in tally.pulls() key index {
+        <circle
+          class="dot"
+          class.swapped={is_swapped(index)}
+          cx="{percent_across(F64(pull), extent)}%"
+          cy={8 + 10 * index}
+          r="4"
+        />
+      }
+      <line class="bias" x1="50%" x2="{bias_end}%" y1="53" y2="53"/>
+    </svg>
+    <div class="ticks" aria-hidden="true">
+      <span>"{extent} the other way"</span><span>"true"</span><span>"the usual way {extent}"</span>
+    </div>
+    <figcaption>
+      <span class="bias-key">"Bias " <b>{shown.bias}</b></span>
+      <span class="band-key">"Scatter " <b>{shown.scatter}</b></span>
+      <span class="dot-key">"Match"</span>
+      <span class="dot-key swapped">"Swapped"</span>
+    </figcaption>
+  </figure>
+}
