@@ -1,4 +1,5 @@
 // A reader's runs, one for each plate.
+import json { Json }
 import random
 import ./plate { Plate }
 import ./run { Notch, Run }
@@ -6,6 +7,8 @@ import ./run { Notch, Run }
 pub type Notebook { pub readonly runs: List<Run> }
   claim @runs.size == Plate.all.size
   claim every i in 0..@runs.size { Int(@runs[i].plate) == i }
+
+pub Notebook is Json
 
 pub fn Notebook.new(seed: Int) -> Notebook {
   Notebook { runs: Plate.all.map(plate => deal(plate, seed)) }

@@ -1,6 +1,7 @@
 // One go at a plate: a reference, and the reader's matches to it. The reference's level is private,
 // and nothing that's worked out from it but its paint leaves this file until every match is in.
 import colors { Color }
+import json { Json }
 import random { Rng }
 import ./plate { Plate, is_swapped }
 import ./scale { Level }
@@ -24,6 +25,8 @@ pub type Run {
   claim @trials.size == @plate.match_count
   claim @submitted.size <= @trials.size
   claim if @is_bridged { @submitted.size == @trials.size }
+
+pub Run is Json
 
 // What the page needs to ask for a match. It holds nothing about the reference.
 pub data Question { index: Int, lowest: Int, start: Notch } where 0 <= lowest <= 100 - last_notch

@@ -1,11 +1,12 @@
 // The page's screens, and which of them is open.
 import ./plate { Plate }
+import ./session
 
 pub type Screen = plate(Plate)
 
 pub const screens: List<Screen> = Plate.all.map(plate => Screen.plate(plate))
 
-pub var current = Screen.plate(:first_look)
+pub var current = Screen.plate(session.notebook.first_unfinished() else :first_look)
 
 pub fn Screen.title(self) -> Str {
   match self {

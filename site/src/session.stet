@@ -1,22 +1,28 @@
-// The reader's notebook. Other files can read it, and can change it only by the functions here.
+// The reader's notebook, which is kept in her browser. Other files can read it, and can change it
+// only by the functions here.
+import storage
 import widgets/dialog
 import ./notebook { Notebook }
 import ./plate { Plate }
 import ./run { Notch, Run }
 
-pub var notebook = Notebook(new_seed())
+var first_seed = new_seed()
+live store = storage.slot("notebook", Notebook(@first_seed))
+
+pub live notebook = @store.value
 
 fn new_seed() -> Int { Random.below(1_000_000_000) }
 
-pub fn submit(seen: Run, notch: Notch) { @notebook.submit(seen, notch) }
+pub fn submit(seen: Run, notch: Notch) { @store.change(it => it.submit(seen, notch)) }
 
-pub fn lay_bridge(plate: Plate) { @notebook.lay_bridge(plate) }
+pub fn lay_bridge(plate: Plate) { @store.change(it => it.lay_bridge(plate)) }
 
 pub action try_again(plate: Plate) {
   skip if running
 
   detail = "You'll get a new reference, and your result for this plate will be erased."
   if await dialog.confirm("Try this plate again?", detail: detail, accept: "Erase and try again") {
-    @notebook.deal_again(plate, new_seed())
+    seed = new_seed()
+    @store.change(it => it.deal_again(plate, seed))
   }
 }
