@@ -4,9 +4,10 @@ import widgets/dialog
 import widgets/tabs
 import ./matching { Matching }
 import ./plate { Plate }
+import ./results { Results }
 import ./reveal { Reveal }
 import ./scene { scene_for }
-import ./screen { NextButton, Screen }
+import ./screen { Screen }
 import ./session
 
 view Page() {
@@ -27,6 +28,7 @@ view Page() {
       <tabs.Panel id="screens">
         match screen.current {
           :plate(plate) => <PlateScreen key={plate.name} plate={plate}/>
+          :results => <Results/>
         }
       </tabs.Panel>
     </main>
@@ -56,7 +58,8 @@ view PlateScreen(plate: Plate) {
     <Matching run={run} question={question}/>
   } else {
     <Reveal run={run}>
-      if session.notebook.first_unfinished() is some(next) { <NextButton to={:plate(next)}/> }
+      next = screen.next_to_do()
+      <button class="primary" on.click={screen.go(next)}>"Next: {next.title()}"</button>
     </Reveal>
   }
 }

@@ -37,3 +37,12 @@ pub fn measure(tab: BrowserTab, plate: Plate, misses: [Int]) {
   submit_misses(tab, plate, misses)
   tab.type("Bridge", "100")
 }
+
+// This reader shows the usual effect twice, a reversed one on the stripes, and none for hues.
+pub fn finish_every_plate(tab: BrowserTab) {
+  measure(tab, :first_look, [8])
+  measure(tab, :light_and_dark, [12, -8, 10, -14])
+  measure(tab, :warm_and_cool, [22, 8, 22, -20])
+  measure(tab, :stripes, [-5, 5, -6, 4])
+  measure(tab, :shadow, [15, -13, 10, -14])
+}

@@ -2,27 +2,28 @@
 import ./plate { Plate }
 import ./session
 
-pub type Screen = plate(Plate)
+pub type Screen = plate(Plate) | results
 
-pub const screens: List<Screen> = Plate.all.map(plate => Screen.plate(plate))
+pub const screens: List<Screen> = Plate.all.map(plate => Screen.plate(plate)) + [Screen.results]
 
-pub var current = Screen.plate(session.notebook.first_unfinished() else :first_look)
+pub var current = next_to_do()
 
 pub fn Screen.title(self) -> Str {
   match self {
     :plate(plate) => plate.title
+    :results => "Your results"
   }
+}
+
+pub fn next_to_do() -> Screen {
+  :plate(session.notebook.first_unfinished() else return :results)
 }
 
 pub fn select(screen: Screen) { @current = screen }
 
-// A button at the foot of one screen, which leads to the top of another.
-pub view NextButton(to: Screen) {
-  fn go() {
-    @current = to
-    Window.scroll_to("masthead")
-    Window.focus("screen")
-  }
-
-  <button class="primary" on.click={go()}>"Next: {to.title()}"</button>
+// This is for a button that may be far down one screen, and that leads to the top of another.
+pub fn go(screen: Screen) {
+  @current = screen
+  Window.focus("screen")
+  Window.scroll_to("masthead")
 }
