@@ -1,6 +1,7 @@
 // Every plate's result, side by side.
 import ./chart { Chart, extent_of }
 import ./finding { Finding }
+import ./match_log { MatchLog }
 import ./picture { Picture }
 import ./report
 import ./run { Run }
@@ -31,6 +32,7 @@ pub view Results() {
         </article>
       }
     </div>
+    <MatchLog runs={session.notebook.runs}/>
     <Method/>
   </div>
 }
