@@ -34,6 +34,11 @@ pub view Results() {
     </div>
     <MatchLog runs={session.notebook.runs}/>
     <Method/>
+    <div class="onward">
+      <button on.click={if await session.start_over() { screen.go(:plate(:first_look)) }}>
+        "Start over"
+      </button>
+    </div>
   </div>
 }
 

@@ -68,3 +68,17 @@ test "a reader with a true eye is told of no effect" {
   expect tab.is_visible("Your matches show no effect of company.")
   expect tab.texts(css(".summary p"))[0].starts_with("On “Light and dark”, “Stripes” and “Shadow” ")
 }
+
+test "starting over asks first, and then erases every plate" {
+  tab = open_tab("/")
+  measure(tab, :shadow, [15, -13, 10, -14])
+  open_screen(tab, "Your results")
+  tab.click("Start over")
+  tab.press("escape")
+  expect tab.count(css(".verdict")) == 1 and tab.count(css(".emblem svg")) == 1
+  tab.click("Start over")
+  tab.click("Erase everything")
+  expect tab.is_visible("Can you make two colors match?")
+  tab.reload()
+  expect tab.count(css(".emblem svg")) == 0
+}

@@ -26,3 +26,16 @@ pub action try_again(plate: Plate) {
     @store.change(it => it.deal_again(plate, seed))
   }
 }
+
+// Returns false if the reader would rather not.
+pub fn start_over() -> Bool {
+  detail = "All your matches will be erased, so that you or a friend can begin afresh."
+  is_sure = await dialog.confirm(
+    "Start over?",
+    detail: detail,
+    accept: "Erase everything",
+    is_destructive: true,
+  )
+  if is_sure { @store.set(Notebook(new_seed())) }
+  is_sure
+}
