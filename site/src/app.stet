@@ -9,6 +9,7 @@ import ./reveal { Reveal }
 import ./scene { scene_for }
 import ./screen { Screen }
 import ./session
+import ./studio { Studio }
 
 view Page() {
   <div class="page">
@@ -29,6 +30,7 @@ view Page() {
         match screen.current {
           :plate(plate) => <PlateScreen key={plate.name} plate={plate}/>
           :results => <Results/>
+          :studio => <Studio/>
         }
       </tabs.Panel>
     </main>

@@ -35,6 +35,7 @@ pub view Results() {
     <MatchLog runs={session.notebook.runs}/>
     <Method/>
     <div class="onward">
+      <button class="primary" on.click={screen.go(:studio)}>"Next: Studio"</button>
       <button on.click={if await session.start_over() { screen.go(:plate(:first_look)) }}>
         "Start over"
       </button>

@@ -2,9 +2,10 @@
 import ./plate { Plate }
 import ./session
 
-pub type Screen = plate(Plate) | results
+pub type Screen = plate(Plate) | results | studio
 
-pub const screens: List<Screen> = Plate.all.map(plate => Screen.plate(plate)) + [Screen.results]
+pub const screens: List<Screen> =
+  Plate.all.map(plate => Screen.plate(plate)) + [Screen.results, :studio]
 
 pub var current = next_to_do()
 
@@ -12,6 +13,7 @@ pub fn Screen.title(self) -> Str {
   match self {
     :plate(plate) => plate.title
     :results => "Your results"
+    :studio => "Studio"
   }
 }
 

@@ -1,0 +1,31 @@
+import test_tabs { css, open_tab }
+import ./reader { fill, open_screen }
+
+with test_tabs
+
+test "both patches keep the chosen paint, whatever their company" {
+  tab = open_tab("/")
+  open_screen(tab, "Studio")
+  tab.type("Both patches", "#0a141e")
+  tab.type("Company 1", "#ff0000")
+  tab.type("Company 2", "#00ff00")
+  expect fill(tab, ".stage .left-ground") == "#ff0000ff"
+  for button in ["Swap sides", "Among stripes", "Under a shadow", "On grounds"] {
+    tab.click(button)
+    expect fill(tab, ".stage .left-patch") == "#0a141eff"
+    expect fill(tab, ".stage .right-patch") == "#0a141eff"
+  }
+
+  expect fill(tab, ".stage .left-ground") == "#00ff00ff"
+  expect tab.texts(css(".rgb")) == ["R 10 G 20 B 30", "R 10 G 20 B 30"]
+}
+
+test "an idea sets the picture and the pickers, and outlasts a visit to another screen" {
+  tab = open_tab("/")
+  open_screen(tab, "Studio")
+  tab.click("Coral")
+  open_screen(tab, "Your results")
+  tab.click("Next: Studio")
+  expect fill(tab, ".stage .odd-stripes") == "#ffd92eff"
+  expect tab.value("Both patches") == "#ee5a52"
+}
