@@ -6,6 +6,9 @@
 :root {
   --paper: #f4f4f3;
   --rule: #d4d4d2;
+  --background: var(--paper);
+  --secondary: #e4e4e2;
+  --muted: #e8e8e6;
   --radius: 3px;
   --font-size: 16px;
   --font-serif: "Iowan Old Style", Charter, "Palatino Linotype", Georgia, "Liberation Serif", serif;
@@ -43,12 +46,42 @@ html, body { background: var(--paper); }
 main:focus-visible { outline: none; }
 
 .emblem { display: grid; place-items: center; width: 1.5rem; height: 1rem; }
-.emblem svg { width: 0.8rem; height: 0.8rem; padding: 1px; border-radius: 50%; background: white; color: black; stroke-width: 3.5; }
+.emblem-grounds { background-image: linear-gradient(90deg, currentcolor 50%, transparent 0); }
+
+.emblem-stripes {
+  background-image: repeating-linear-gradient(transparent 0 2px, currentcolor 0 4px);
+}
+
+.emblem-floor { background-image: repeating-conic-gradient(currentcolor 0 25%, transparent 0 50%); }
+
+.emblem svg {
+  width: 0.8rem;
+  height: 0.8rem;
+  padding: 1px;
+  border-radius: 50%;
+  background: white;
+  color: black;
+  stroke-width: 3.5;
+}
+
+/* On a phone the tabs keep to one line, with a plate's emblem standing for its name. */
+@media (width < 50rem) {
+  .masthead [role=tablist] { flex: 1 0 100%; justify-content: space-between; gap: 0 0.5rem; }
+  .emblem + .tab-title { position: absolute; width: 1px; overflow: hidden; clip-path: inset(50%); }
+}
 
 /* A spread has a picture and its controls, with words beside them or else above and below. */
 
 .spread { display: grid; grid-template-columns: minmax(0, 1fr); gap: 1.1rem 2.75rem; }
-.bench { display: grid; grid-template-columns: minmax(0, 1fr); gap: 1rem; align-content: start; max-width: none; }
+
+.bench {
+  display: grid;
+  grid-template-columns: minmax(0, 1fr);
+  gap: 1rem;
+  align-content: start;
+  max-width: none;
+}
+
 .controls { display: flex; flex-wrap: wrap; align-items: center; gap: 0.75rem 1.5rem; }
 
 @media (width >= 50rem) {
@@ -67,7 +100,14 @@ main:focus-visible { outline: none; }
 
 .prose { display: grid; gap: 0.9rem; align-content: start; font: 1.125rem/1.45 var(--font-serif); }
 .prose :is(h2, p) { margin: 0; }
-.prose h2 { font-size: clamp(1.6rem, 2.8vw, 2.25rem); font-weight: 400; line-height: 1.12; text-wrap: balance; }
+
+.prose h2 {
+  font-size: clamp(1.6rem, 2.8vw, 2.25rem);
+  font-weight: 400;
+  line-height: 1.12;
+  text-wrap: balance;
+}
+
 .aside { font: 0.875rem/1.5 var(--font-sans); color: var(--muted-foreground); }
 
 /* Controls */

@@ -42,15 +42,16 @@ view TabLabel(item: Screen) {
   if item is :plate(plate) {
     scene = scene_for(plate)
     <span
-      class="emblem"
-      style.background="linear-gradient(90deg, {scene.first} 50%, {scene.second} 50%)"
+      class="emblem emblem-{scene.layout.name}"
+      style.color="{scene.first}"
+      style.background-color="{scene.second}"
     >
       if session.notebook.run(plate).is_bridged {
         <Icon name={icons.check}/><span class="sr-only">"Done: "</span>
       }
     </span>
   }
-  {item.title()}
+  <span class="tab-title">{item.title()}</span>
 }
 
 view PlateScreen(plate: Plate) {

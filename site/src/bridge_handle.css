@@ -21,8 +21,18 @@
 }
 
 #bridge:active { cursor: grabbing; }
-#bridge::-webkit-slider-thumb { width: var(--grip-width); height: var(--grip-height); border-radius: 0; }
-#bridge::-moz-range-thumb { width: var(--grip-width); height: var(--grip-height); border-radius: 0; }
+
+#bridge::-webkit-slider-thumb {
+  width: var(--grip-width);
+  height: var(--grip-height);
+  border-radius: 0;
+}
+
+#bridge::-moz-range-thumb {
+  width: var(--grip-width);
+  height: var(--grip-height);
+  border-radius: 0;
+}
 
 .knob {
   position: absolute;

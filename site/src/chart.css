@@ -7,12 +7,40 @@ svg { display: block; width: 100%; height: 68px; overflow: visible; }
 .dot { fill: var(--foreground); stroke: var(--foreground); stroke-width: 1.5; }
 .dot.swapped { fill: var(--paper); }
 
-.ticks { display: grid; grid-template-columns: 1fr auto 1fr; font-size: 0.75rem; color: var(--muted-foreground); }
+.ticks {
+  display: grid;
+  grid-template-columns: 1fr auto 1fr;
+  font-size: 0.75rem;
+  color: var(--muted-foreground);
+}
+
 .ticks :last-child { text-align: right; }
 
-figcaption { display: flex; flex-wrap: wrap; gap: 0.1rem 0.8rem; margin-top: 0.4rem; font: inherit; color: inherit; }
-figcaption span::before { content: ""; display: inline-block; width: 0.6rem; height: 0.6rem; margin-right: 0.3rem; }
+figcaption {
+  display: flex;
+  flex-wrap: wrap;
+  justify-content: space-between;
+  gap: 0.1rem 0.3rem;
+  margin-top: 0.4rem;
+  font-size: 0.75rem;
+  color: inherit;
+}
+
+figcaption span::before {
+  content: "";
+  display: inline-block;
+  width: 0.6rem;
+  height: 0.6rem;
+  margin-right: 0.2rem;
+}
+
 .bias-key::before { background: var(--bias); }
 .band-key::before { background: var(--band); }
-.dot-key::before { background: var(--foreground); border: 1.5px solid var(--foreground); border-radius: 50%; }
+
+.dot-key::before {
+  background: var(--foreground);
+  border: 1.5px solid var(--foreground);
+  border-radius: 50%;
+}
+
 .dot-key.swapped::before { background: none; }

@@ -25,8 +25,8 @@ pub fn typical_match(matches: [Match], tally: Tally) -> Match? {
 pub fn headline(measured: [Measurement]) -> Text {
   if measured.is_empty() { return "Nothing is measured yet." }
   effects = measured.count(it => it.is_effect())
-  if effects == 0 { return "Your matches show no effect of company." }
-  "The company fooled you on {effects} of {measured.size.with_noun("plate", "plates")}."
+  if effects == 0 { return "Your matches don't show that you were fooled." }
+  "The surroundings fooled you on {effects} of {measured.size.with_noun("plate", "plates")}."
 }
 
 pub fn summary(measured: [Measurement]) -> Text {

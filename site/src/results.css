@@ -1,16 +1,37 @@
 .results { display: grid; grid-template-columns: minmax(0, 1fr); gap: 2.25rem; }
-.summary { max-width: 52rem; }
+.summary { max-width: 58rem; }
 .summary h2 { font-size: clamp(1.9rem, 4vw, 3rem); }
 
-h3 { margin: 0; padding-top: 0.6rem; border-top: 2px solid var(--foreground); font-size: 1.25rem; font-weight: 400; }
+h3 {
+  margin: 0;
+  padding-top: 0.6rem;
+  border-top: 2px solid var(--foreground);
+  font: 1.375rem var(--font-serif);
+}
+
 p { margin: 0; }
 
-.plates, .method { display: grid; grid-template-columns: repeat(var(--across), minmax(0, 1fr)); gap: 1.75rem; --across: 1; }
+.plates, .method {
+  display: grid;
+  grid-template-columns: repeat(var(--across), minmax(0, 1fr));
+  gap: 1.75rem;
+  --across: 1;
+}
+
 @media (width >= 38rem) { .plates, .method { --across: 2; } }
 @media (width >= 72rem) { .plates, .method { --across: 4; } }
 
 article { display: grid; gap: 0.6rem; align-content: start; }
-.pair { display: block; width: 100%; height: 4rem; margin-bottom: 0.25rem; shape-rendering: crispEdges; forced-color-adjust: none; }
+
+.pair {
+  display: block;
+  width: 100%;
+  height: 4rem;
+  margin-bottom: 0.25rem;
+  shape-rendering: crispEdges;
+  forced-color-adjust: none;
+}
+
 .verdict { font: 700 1.0625rem/1.3 var(--font-serif); }
 
 .blank {

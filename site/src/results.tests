@@ -9,7 +9,7 @@ test "the results count and rank only the biases that exceed their scatter" {
   finish_every_plate(tab)
   tab.click("Next: Your results")
   expect tab.texts(css(".summary > *")) == [
-    "The company fooled you on 3 of 4 plates.",
+    "The surroundings fooled you on 3 of 4 plates.",
     "The shadow moved you furthest: 13.0 steps, against a scatter of 2.2. On “Warm and cool” "
       + "your bias was no larger than your scatter, so nothing is claimed there.",
   ]
@@ -31,7 +31,7 @@ test "a plate is pictured by its most typical match" {
   measure(tab, :shadow, [15, -13, 10, -14])
   reference = level_of(tab, :shadow, ".left-patch")
   open_screen(tab, "Your results")
-  expect tab.is_visible("The company fooled you on 1 of 1 plate.")
+  expect tab.is_visible("The surroundings fooled you on 1 of 1 plate.")
   expect tab.name_of(css(".picture")).ends_with("the right one in shadow")
   for (left, right) in [
     (".left-patch", ".right-patch"),
@@ -65,7 +65,7 @@ test "a reader with a true eye is told of no effect" {
   measure(tab, :stripes, [1, 1, -1, 0])
   measure(tab, :shadow, [0, 0, 0, 0])
   open_screen(tab, "Your results")
-  expect tab.is_visible("Your matches show no effect of company.")
+  expect tab.is_visible("Your matches don't show that you were fooled.")
   expect tab.texts(css(".summary p"))[0].starts_with("On “Light and dark”, “Stripes” and “Shadow” ")
 }
 

@@ -20,7 +20,7 @@ pub fn lay_bridge(plate: Plate) { @store.change(it => it.lay_bridge(plate)) }
 pub action try_again(plate: Plate) {
   skip if running
 
-  detail = "You'll get a new reference, and your result for this plate will be erased."
+  detail = "The reference will be drawn afresh, and your result for this plate erased."
   if await dialog.confirm("Try this plate again?", detail: detail, accept: "Erase and try again") {
     seed = new_seed()
     @store.change(it => it.deal_again(plate, seed))

@@ -10,7 +10,7 @@ test "both patches keep the chosen paint, whatever their company" {
   tab.type("Company 1", "#ff0000")
   tab.type("Company 2", "#00ff00")
   expect fill(tab, ".stage .left-ground") == "#ff0000ff"
-  for button in ["Swap sides", "Among stripes", "Under a shadow", "On grounds"] {
+  for button in ["Swap sides", "In stripes", "In shadow", "On grounds"] {
     tab.click(button)
     expect fill(tab, ".stage .left-patch") == "#0a141eff"
     expect fill(tab, ".stage .right-patch") == "#0a141eff"

@@ -1,0 +1,34 @@
+import test_tabs { css, open_tab }
+import ./reader { finish_every_plate, measure, open_screen }
+
+with test_tabs
+
+const titles = ["First look", "Warm and cool", "Shadow", "Your results", "Studio"]
+
+test "the screens fit a small phone, before the matches and after" {
+  set_time_limit(120s)
+  tab = open_tab("/")
+  tab.resize(340, 700)
+  for is_finished in [false, true] {
+    if is_finished { finish_every_plate(tab) }
+    for title in titles {
+      open_screen(tab, title)
+      expect not tab.overflows_horizontally(css("html, main"))
+    }
+  }
+}
+
+test "a picture and its controls are in view together on a short laptop" {
+  tab = open_tab("/")
+  tab.resize(1366, 620)
+  bench = tab.bounding_box(css(".bench"))
+  expect bench.y + bench.height <= 620.0
+}
+
+test "the page stands up to random use" {
+  set_time_limit(120s)
+  tab = open_tab("/")
+  measure(tab, :stripes, [9, -4, 12, -7])
+  tab.run_random_steps(80)
+  expect tab.count(css("h1")) == 1
+}
