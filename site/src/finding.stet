@@ -9,6 +9,9 @@ pub data Finding { headline: Text, account: Text, conclusion: Text, caveat: Text
 
 pub fn Finding.of(plate: Plate, matches: [Match]) -> Finding {
   require not matches.is_empty()
+  claim if Tally.of(matches) is some(found) and found.verdict() == :no_claim {
+    result.headline == "No effect to claim here."
+  }
 
   tally = Tally.of(matches) else return single_match(plate.scale, matches[0])
   culprit = essays.terms(plate).culprit
