@@ -21,7 +21,7 @@ pub view Floor(scene: Scene, is_swapped: Bool) {
     for row in 0..rows {
       for column in -3..3 {
         color = if (row + column) % 2 == 0 { scene.first } else { scene.second }
-        <g fill="{color}"><Tile column={column} row={row}/></g>
+        <g class="tile" fill="{color}"><Tile column={column} row={row}/></g>
       }
     }
     <Shadow/>

@@ -15,6 +15,8 @@ test "a reload keeps the results, the reference and the reader's place" {
   expect tab.texts(css("h2")) == ["They look the same. Are they?"]
   tab.type("Bridge", "100")
   expect tab.texts(css("h2")) == ["The grounds moved you 11.0 steps."]
+  open_screen(tab, "First look")
+  expect tab.is_visible("Yours is 8 steps lighter.") and tab.value("Bridge") == "100"
 }
 
 test "a match in one tab starts the other's slider over" {
