@@ -7,8 +7,8 @@
   --paper: #f4f4f3;
   --rule: #d4d4d2;
   --background: var(--paper);
-  --secondary: #e4e4e2;
-  --muted: #e8e8e6;
+  --secondary: light-dark(#e7e7e5, #262626);
+  --muted: var(--secondary);
   --radius: 3px;
   --font-size: 16px;
   --font-serif: "Iowan Old Style", Charter, "Palatino Linotype", Georgia, "Liberation Serif", serif;
