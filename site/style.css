@@ -7,7 +7,7 @@
   --paper: #f4f4f3;
   --rule: #d4d4d2;
   --background: var(--paper);
-  --secondary: light-dark(#e7e7e5, #262626);
+  --secondary: light-dark(#e9e9e7, #262626);
   --muted: var(--secondary);
   --radius: 3px;
   --font-size: 16px;
