@@ -7,10 +7,19 @@ import ./run { Notch, Run }
 pub type Notebook { pub readonly runs: List<Run> }
   claim @runs.size == Plate.all.size
   claim every i in 0..@runs.size { Int(@runs[i].plate) == i }
+  // Only dealing again can change a reference's color, or its sliders.
+  claim every method except [deal_again] {
+    every i in 0..@runs.size {
+      @runs[i].reference_color() == (old self).runs[i].reference_color()
+        and @runs[i].has_same_deal((old self).runs[i])
+    }
+  }
 
 pub Notebook is Json
 
 pub fn Notebook.new(seed: Int) -> Notebook {
+  claim every run in result.runs { run.submitted.is_empty() and not run.is_bridged }
+
   Notebook { runs: Plate.all.map(plate => deal(plate, seed)) }
 }
 
@@ -19,12 +28,21 @@ fn deal(plate: Plate, seed: Int) -> Run {
   Run(plate, edit rng)
 }
 
-pub fn Notebook.run(self, plate: Plate) -> read Run { @runs[Int(plate)] }
+pub fn Notebook.run(self, plate: Plate) -> read Run {
+  claim result.plate == plate
+
+  @runs[Int(plate)]
+}
 
 // `seen` is the run that the reader was looking at. If another tab has moved it on since, her match
 // was made in other surroundings than the ones that it would be filed under, so it's dropped.
 pub fn Notebook.submit(edit self, seen: Run, notch: Notch) {
-  claim if old @run(seen.plate) != seen { identical(self, old self) }
+  claim if old @run(seen.plate) == seen and not seen.is_complete() {
+    @run(seen.plate).submitted == seen.submitted + [notch] and not @run(seen.plate).is_bridged
+  } else {
+    identical(self, old self)
+  }
+
   claim every plate: Plate {
     plate == seen.plate or identical(@run(plate), (old self).run(plate))
   }
@@ -32,9 +50,20 @@ pub fn Notebook.submit(edit self, seen: Run, notch: Notch) {
   if @run(seen.plate) == seen { @runs[Int(seen.plate)].submit(notch) }
 }
 
-pub fn Notebook.lay_bridge(edit self, plate: Plate) { @runs[Int(plate)].lay_bridge() }
+pub fn Notebook.lay_bridge(edit self, plate: Plate) {
+  claim @run(plate).is_bridged == (old self).run(plate).is_complete()
+  claim @run(plate).submitted == (old self).run(plate).submitted
+  claim every other: Plate {
+    other == plate or identical(@run(other), (old self).run(other))
+  }
+
+  @runs[Int(plate)].lay_bridge()
+}
 
 pub fn Notebook.deal_again(edit self, plate: Plate, seed: Int) {
+  // The new run comes from the seed alone, so nothing is left of the answer that was seen.
+  claim @run(plate) == deal(plate, seed)
+  claim @run(plate).submitted.is_empty() and not @run(plate).is_bridged
   claim every other: Plate {
     other == plate or identical(@run(other), (old self).run(other))
   }

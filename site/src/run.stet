@@ -51,6 +51,11 @@ fn deal_trial(index: Int, edit rng: Rng) -> Trial {
 
 pub fn Run.reference_color(self) -> Color { @plate.scale.color(@reference) }
 
+// Whether two runs have the same plate, reference and sliders.
+pub spec fn Run.has_same_deal(self, other: Run) -> Bool {
+  @plate == other.plate and @reference == other.reference and @trials == other.trials
+}
+
 pub fn Run.is_complete(self) -> Bool { @submitted.size == @plate.match_count }
 
 pub fn Run.question(self) -> Question? {
