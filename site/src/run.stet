@@ -37,6 +37,12 @@ pub data Match { reference: Level, chosen: Level, is_swapped: Bool, is_at_end: B
 pub fn Run.new(plate: Plate, edit rng: Rng) -> Run {
   claim result.plate == plate and result.submitted.is_empty()
 
+  // A slider that began on the answer, or ended near it, would give it away.
+  claim every trial in result.trials {
+    (trial.lowest + trial.start - result.reference).abs() >= 10
+      and trial.lowest + 22 <= result.reference <= trial.lowest + last_notch - 22
+  }
+
   trials = List.filled_by(plate.match_count, index => deal_trial(index, edit rng))
   Run { plate, reference: rng.between(46, 54), trials }
 }
@@ -115,4 +121,17 @@ pub proof fn the_answer_stays_hidden(run: Run, other_answer: Level) {
   spec other = Run { ..run, reference: other_answer }
   claim other.question() == run.question()
   claim if run.question() is not none { run.matches().is_empty() and other.matches().is_empty() }
+}
+
+// `done` is `run` once all its matches are in. Each is filed with the patch, the reference and the
+// arrangement that its question had.
+pub proof fn a_match_is_filed_as_it_was_asked(run: Run, done: Run) {
+  require done.has_same_deal(run) and done.is_complete()
+  claim if run.question() is some(asked) {
+    index = run.submitted.size
+    made = done.matches()[index]
+    made.chosen == asked.level_at(done.submitted[index])
+      and made.is_swapped == is_swapped(asked.index)
+      and made.reference == run.reference
+  }
 }
