@@ -3,6 +3,7 @@ import icons { Icon }
 import widgets/dialog
 import widgets/tabs
 import ./matching { Matching }
+import ./notebook { Notebook }
 import ./plate { Plate }
 import ./results { Results }
 import ./reveal { Reveal }
@@ -10,6 +11,9 @@ import ./scene { scene_for }
 import ./screen { Screen }
 import ./session
 import ./studio { Studio }
+
+// Dealing a plate again changes its reference, so nothing does that unless the reader has said yes.
+claim before Notebook.deal_again(_, _, _) { dialog.confirm returned true }
 
 view Page() {
   <div class="page">

@@ -19,3 +19,11 @@ test "a plate is finished by its bridge, until it's dealt again" {
   expect notebook.first_unfinished() == Plate.stripes
   expect notebook.run(:stripes).submitted.is_empty()
 }
+
+test "the answer to one gray plate isn't the answer to the other" {
+  notebooks = List.filled_by(180, seed => Notebook(seed))
+  alike = notebooks.count(
+    it => it.run(:light_and_dark).reference_color() == it.run(:shadow).reference_color()
+  )
+  expect alike <= 40  // Chance gives about 20.
+}

@@ -50,3 +50,22 @@ test "the answer has no usual place on the slider" {
   expect Set.of(places).size >= 28
   expect places.all(place => places.count(other => other == place) <= 32)
 }
+
+test "where a slider starts, or what it covers, rules out no reference" {
+  runs = List.filled_by(4000, seed => deal(:shadow, seed))
+  for index in 0..4 {
+    // There are 9 references, 11 starts and 25 stretches.
+    expect Set.of(runs.map(run => (run.reference, run.trials[index].start))).size == 9 * 11
+    expect Set.of(runs.map(run => (run.reference, run.trials[index].lowest))).size == 9 * 25
+  }
+}
+
+test "the answer seldom has the same place on two of a plate's sliders" {
+  runs = List.filled_by(400, seed => deal(:shadow, seed))
+  for later in 1..4 {
+    for earlier in 0..later {
+      // Chance gives about 16.
+      expect runs.count(run => run.trials[earlier].lowest == run.trials[later].lowest) <= 32
+    }
+  }
+}

@@ -1,5 +1,5 @@
-import test_tabs { css, open_tab }
-import ./reader { adjust, fill, measure, open_screen, submit_misses }
+import test_tabs { BrowserTab, css, open_tab }
+import ./reader { adjust, fill, level_of, measure, open_screen, submit_misses }
 
 with test_tabs
 
@@ -53,4 +53,60 @@ test "a browser that can't save still measures" {
   tab.set_storage_full(true)
   measure(tab, :shadow, [4, -4, 6, -6])
   expect tab.texts(css("h2")) == ["The shadow moved you 5.0 steps."]
+}
+
+// What a reader could remember of a plate: its reference, and where each slider had the answer.
+data Answers { reference: Int, notches: List<Text> }
+
+fn play_shadow(tab: BrowserTab) -> Answers {
+  open_screen(tab, "Shadow")
+  var answers = Answers { reference: level_of(tab, :shadow, ".left-patch"), notches: [] }
+  for _ in 0..4 {
+    adjust(tab, :shadow, 0)
+    answers.notches.push(tab.value("Your patch"))
+    tab.click("They look the same")
+  }
+
+  tab.type("Bridge", "100")
+  answers
+}
+
+// There are only nine references, so one may come up twice by chance.
+fn expect_fresh(rounds: [Answers]) {
+  expect Set.of(rounds.map(it => it.notches)).size == rounds.size
+  expect Set.of(rounds.map(it => it.reference)).size > 1
+}
+
+test "trying again deals new answers every time, even across a reload" {
+  tab = open_tab("/")
+  var rounds: List<Answers> = [play_shadow(tab)]
+  for round in 0..4 {
+    if round == 2 {
+      tab.reload()
+      open_screen(tab, "Shadow")
+    }
+
+    tab.click("Try again")
+    tab.click("Erase and try again")
+    rounds.push(play_shadow(tab))
+  }
+
+  expect_fresh(rounds)
+}
+
+test "starting over deals new answers every time" {
+  tab = open_tab("/")
+  var rounds = List<Answers>()
+  for _ in 0..5 {
+    rounds.push(play_shadow(tab))
+    open_screen(tab, "Your results")
+    tab.click("Start over")
+    tab.click("Erase everything")
+  }
+
+  expect_fresh(rounds)
+}
+
+test "classmates are dealt different answers" {
+  expect_fresh(["ann", "bo", "cy", "di"].map(name => play_shadow(open_tab("/", browser: name))))
 }
