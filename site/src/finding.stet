@@ -10,7 +10,24 @@ pub data Finding { headline: Text, account: Text, conclusion: Text, caveat: Text
 pub fn Finding.of(plate: Plate, matches: [Match]) -> Finding {
   require not matches.is_empty()
   claim if Tally.of(matches) is some(found) and found.verdict() == :no_claim {
-    result.headline == "No effect to claim here."
+    result.headline == "No effect to claim here." and claims_nothing(plate, result.conclusion)
+  }
+
+  claim if Tally.of(matches) is some(found) and found.verdict() != :no_claim {
+    is_usual = found.pulls().sum() > 0
+    words = essays.terms(plate)
+    ending = if is_usual { "." } else { ", the unusual way." }
+    direction = if is_usual { plate.scale.more } else { plate.scale.less }
+    result.headline == "{words.culprit} moved you {figures(found).bias} steps{ending}"
+      and result.conclusion.starts_with(
+        "To you, the same paint looked {direction} {words.usual_place}."
+      )
+  }
+
+  claim if matches.size != 4 {
+    result.headline == "Yours is {miss_text(plate.scale, matches[0])}."
+      and result.conclusion
+        == "One match can't tell a steady bias from luck, so it shows nothing about your eye yet. The next plate can."
   }
 
   tally = Tally.of(matches) else return single_match(plate.scale, matches[0])
@@ -23,6 +40,19 @@ pub fn Finding.of(plate: Plate, matches: [Match]) -> Finding {
   }
 
   Finding { headline, account: account(plate, matches), conclusion, caveat: caveat(matches) }
+}
+
+// All that may be concluded for a reader with no effect: a reason, a denial, and not a word more.
+spec fn claims_nothing(plate: Plate, conclusion: Str) -> Bool {
+  habit =
+    "whichever way round the picture was, as a habit or an unevenly lit screen would make you."
+  denial =
+    "This plate looks for {essays.terms(plate).effect}, and these four matches don't show it."
+  conclusion == "You have no bias and no scatter. {denial}"
+    or conclusion == "You went {plate.scale.more} {habit} {denial}"
+    or conclusion == "You went {plate.scale.less} {habit} {denial}"
+    or conclusion
+      == "Your bias is no larger than your scatter, so it could be just shaky matching. {denial}"
 }
 
 fn caveat(matches: [Match]) -> Text? {
@@ -79,6 +109,8 @@ fn how_it_looked(plate: Plate, direction: Str) -> Text {
 }
 
 fn no_claim(plate: Plate, matches: [Match]) -> Text {
+  claim claims_nothing(plate, result)
+
   reason: Text = if matches.all(it => it.miss() == 0) {
     "You have no bias and no scatter."
   } else if matches.all(it => it.miss() > 0) or matches.all(it => it.miss() < 0) {

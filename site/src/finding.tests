@@ -40,11 +40,30 @@ test "each way of showing no effect gets its own reason" {
   }
 }
 
+test "a finding of no effect tells of the matches, and adds nothing" {
+  for (plate, usual, swapped, effect) in [
+    (Plate.light_and_dark, "on the dark ground", "on the light ground", "lightness contrast"),
+    (Plate.stripes, "between light stripes", "between dark stripes", "White's illusion"),
+    (Plate.shadow, "in the shadow", "in the light", "the checker shadow illusion"),
+  ] {
+    // The bias and the scatter are both 2.
+    expect finding_for(plate, [3, -3, 3, 1]) == Finding {
+      headline: "No effect to claim here.",
+      account: "With the reference {usual}, your matches were 3 steps lighter and 3 steps lighter. "
+        + "With it {swapped}, they were 3 steps darker and 1 step lighter.",
+      conclusion: "Your bias is no larger than your scatter, so it could be just shaky matching. "
+        + "This plate looks for {effect}, and these four matches don't show it.",
+    }
+  }
+}
+
 test "a close call is shown to enough places" {
   tally = Tally { first: 0, second: 1, third: 3, fourth: 3 }
   expect figures(tally) == Figures { bias: "1.8", scatter: "1.5" }
   close = Tally { first: 1, second: 1, third: 3, fourth: 8 }
   expect figures(close) == Figures { bias: "3.25", scatter: "3.30" }
+  closer = Tally { first: -17, second: 48, third: 50, fourth: 59 }
+  expect figures(closer) == Figures { bias: "35.000", scatter: "34.995" }
 }
 
 test "a reader who compares the two figures reaches the page's verdict" (tally: Tally) {

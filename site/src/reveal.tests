@@ -124,6 +124,25 @@ test "the finding waits for the bridge, and leads to the next plate" {
   expect tab.count(css(".chart")) == 1 and tab.count(css(".caveat")) == 0
 }
 
+test "a reader with no effect is told just her finding, here and in the results" {
+  tab = open_tab("/")
+  measure(tab, :light_and_dark, [20, 6, -3, -9])
+  chart = "30 the other way true the usual way 30 Bias 5.0 Scatter 11.9 Match Swapped"
+  expect tab.texts(css(".spread > :not(.bench)")) == [
+    "No effect to claim here. With the reference on the dark ground, your matches were 20 steps "
+      + "lighter and 3 steps darker. With it on the light ground, they were 6 steps lighter and "
+      + "9 steps darker.",
+    "{chart} Bias is your average miss in the direction of the push. Scatter is how much your "
+      + "matches disagree. It's an effect only if the bar clears the band. Your bias is no larger "
+      + "than your scatter, so it could be just shaky matching. This plate looks for lightness "
+      + "contrast, and these four matches don't show it. Next: First look Try again",
+  ]
+
+  open_screen(tab, "Your results")
+  expect tab.texts(css("#result-light_and_dark"))
+    == ["Light and dark You said that these two looked the same. {chart} No effect to claim here."]
+}
+
 test "a reader who shoves the slider to its end is told so, and is shown no effect" {
   tab = open_tab("/")
   open_screen(tab, "Shadow")

@@ -1,6 +1,6 @@
 // Separates steady bias from shaky matching. The verdict is reached in whole numbers, so that no
 // rounding can tip it.
-import ./run { Match }
+import ./run { Match, Run }
 
 // A miss, counted as positive if it went the way that the surroundings usually push.
 pub type Pull = Int where -100 <= it <= 100
@@ -57,6 +57,15 @@ fn Tally.total(self) -> Int { @first + @second + @third + @fourth }
 fn Tally.twelve_variances(self) -> Int {
   squares = @first * @first + @second * @second + @third * @third + @fourth * @fourth
   4 * squares - @total() * @total()
+}
+
+// From the slider to the verdict: a reader who never went under the reference, or never over it, is
+// shown no effect, however far out she was.
+pub proof fn erring_to_one_side_is_no_effect(run: Run) {
+  spec made = run.matches()
+  claim if Tally.of(made) is some(tally) and tally.verdict() != :no_claim {
+    (any it in made { it.chosen > it.reference }) and (any it in made { it.chosen < it.reference })
+  }
 }
 
 // The textbook's definition, mean² > Σ(x - mean)² / (n - 1), in quarters of a step.
