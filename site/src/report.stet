@@ -10,6 +10,9 @@ pub data Measurement { plate: Plate, tally: Tally }
 // A plate counts once its matches have been repeated and its bridge has been laid.
 pub fn measurement(run: Run) -> Measurement? {
   claim (result is not none) == (run.is_bridged and run.submitted.size == 4)
+  claim if result is some(found) {
+    found.plate == run.plate and Tally.of(run.matches()) == found.tally
+  }
 
   if not run.is_bridged { return none }
   Measurement { plate: run.plate, tally: try Tally.of(run.matches()) }
@@ -23,6 +26,16 @@ pub fn typical_match(matches: [Match], tally: Tally) -> Match? {
 }
 
 pub fn headline(measured: [Measurement]) -> Text {
+  spec fooled = measured.count(it => it.tally.verdict() != :no_claim)
+  claim if fooled > 0 {
+    result
+      == "The surroundings fooled you on {fooled} of {measured.size.with_noun("plate", "plates")}."
+  } else if measured.is_empty() {
+    result == "Nothing is measured yet."
+  } else {
+    result == "Your matches don't show that you were fooled."
+  }
+
   if measured.is_empty() { return "Nothing is measured yet." }
   effects = measured.count(it => it.is_effect())
   if effects == 0 { return "Your matches don't show that you were fooled." }
@@ -30,6 +43,23 @@ pub fn headline(measured: [Measurement]) -> Text {
 }
 
 pub fn summary(measured: [Measurement]) -> Text {
+  spec fooled = measured.filter(it => it.tally.verdict() != :no_claim)
+  spec others = measured.filter(it => it.tally.verdict() == :no_claim)
+  claim if fooled.is_empty() and not others.is_empty() { result == nothing_claimed(others) }
+  claim if not fooled.is_empty() {
+    any named in fooled {
+      opening = moved_you(named, fooled.size > 1)
+      (every it in fooled {
+        it.tally.pulls().sum().abs() <= named.tally.pulls().sum().abs()
+      })
+        and if others.is_empty() {
+          result == opening
+        } else {
+          result == "{opening} {nothing_claimed(others)}"
+        }
+    }
+  }
+
   if measured.is_empty() {
     return "Make a plate's four matches and drag its bridge, and your results will gather here."
   }
@@ -37,21 +67,25 @@ pub fn summary(measured: [Measurement]) -> Text {
   var sentences = List<Text>()
   effects = measured.filter(it => it.is_effect())
   if effects.max_by(it => it.tally.pulls().sum().abs()) is some(largest) {
-    shown = figures(largest.tally)
-    furthest = if effects.size > 1 { " furthest:" } else { "" }
-    sentences.push(
-      "{essays.terms(largest.plate).culprit} moved you{furthest} {shown.bias} steps, against a scatter of {shown.scatter}."
-    )
+    sentences.push(moved_you(largest, effects.size > 1))
   }
 
-  unclaimed = measured.filter(it => not it.is_effect()).map(it => "“{it.plate.title}”")
-  if not unclaimed.is_empty() {
-    sentences.push(
-      "On {in_a_list(unclaimed)} your bias was no larger than your scatter, so nothing is claimed there."
-    )
-  }
-
+  unclaimed = measured.filter(it => not it.is_effect())
+  if not unclaimed.is_empty() { sentences.push(nothing_claimed(unclaimed)) }
   sentences.join(" ")
+}
+
+fn moved_you(largest: Measurement, has_rivals: Bool) -> Text {
+  proved require largest.tally.verdict() != :no_claim
+
+  shown = figures(largest.tally)
+  furthest = if has_rivals { " furthest:" } else { "" }
+  "{essays.terms(largest.plate).culprit} moved you{furthest} {shown.bias} steps, against a scatter of {shown.scatter}."
+}
+
+fn nothing_claimed(unclaimed: [Measurement]) -> Text {
+  titles = in_a_list(unclaimed.map(it => "“{it.plate.title}”"))
+  "On {titles} your bias was no larger than your scatter, so nothing is claimed there."
 }
 
 fn in_a_list(names: [Text]) -> Text {

@@ -1,0 +1,31 @@
+// A plate with this bias, and a scatter of exactly 2.
+fn biased(plate: Plate, bias: Int) -> Measurement {
+  tally = Tally { first: bias - 1, second: bias - 1, third: bias - 1, fourth: bias + 3 }
+  Measurement { plate, tally }
+}
+
+test "biases that only reach their scatter are summed up as nothing" {
+  measured = [
+    biased(:light_and_dark, 2), biased(:warm_and_cool, -2), biased(:stripes, 0), biased(:shadow, 1),
+  ]
+  expect headline(measured) == "Your matches don't show that you were fooled."
+  expect summary(measured)
+    == "On “Light and dark”, “Warm and cool”, “Stripes” and “Shadow” your bias was no larger than "
+      + "your scatter, so nothing is claimed there."
+}
+
+test "a lone effect isn't called the furthest" {
+  measured = [biased(:light_and_dark, 2), biased(:stripes, 3), biased(:shadow, 0)]
+  expect headline(measured) == "The surroundings fooled you on 1 of 3 plates."
+  expect summary(measured)
+    == "The stripes moved you 3.0 steps, against a scatter of 2.0. On “Light and dark” and "
+      + "“Shadow” your bias was no larger than your scatter, so nothing is claimed there."
+}
+
+test "a reversed effect is ranked by its size, and a tie goes to the earlier plate" {
+  measured = [biased(:light_and_dark, 5), biased(:warm_and_cool, -9), biased(:shadow, 9)]
+  expect summary(measured) == "The hues moved you furthest: 9.0 steps, against a scatter of 2.0."
+}
+
+expect summary([])
+  == "Make a plate's four matches and drag its bridge, and your results will gather here."
