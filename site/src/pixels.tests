@@ -1,0 +1,122 @@
+// What really reaches the screen, once the styles have had their say. test/pixels.sh runs these.
+// After a failure, the last pictures that the test took are in tmp/screenshots.
+import test_tabs { BoundingBox, BrowserTab, browser_only, css, open_tab }
+import ./plate { Plate }
+import ./reader { adjust, fill, finish_every_plate, open_screen }
+
+port Screenshots {
+  // Each color, such as "#0a141e", that's in one of the boxes `inside` and none of those `outside`.
+  colors(name: Str, inside: [BoundingBox], outside: [BoundingBox]) -> List<Text>
+}
+
+with test_tabs
+with Screenshots = process("../../test/support/screenshots.mjs")
+
+fn boxes(tab: BrowserTab, selector: Str) -> List<BoundingBox> {
+  if tab.count(css(selector)) == 0 { [] } else { tab.bounding_boxes(css(selector)) }
+}
+
+fn grown(box: BoundingBox, across: F64, down: F64) -> BoundingBox {
+  BoundingBox {
+    x: box.x - across,
+    y: box.y - down,
+    width: box.width + 2.0 * across,
+    height: box.height + 2.0 * down,
+  }
+}
+
+// A patch without its edges, which are smoothed into their surroundings. A tile's sides slant.
+fn body_of(tab: BrowserTab, patch: Str) -> List<BoundingBox> {
+  boxes(tab, "{patch} rect").map(box => grown(box, -1.0, -1.0))
+    + boxes(tab, "{patch} polygon").map(box => grown(box, -0.2 * box.width, -1.5))
+}
+
+fn paint(tab: BrowserTab, selector: Str) -> Text { fill(tab, selector)[..7] }
+
+// Every pixel of the reference and the bridge is `reference`, and the other patch is its own paint.
+fn expect_true_paint(tab: BrowserTab, shot: Str, reference: Text, frame: Str = ".bench") {
+  tab.screenshot(shot)
+  (left, right) = ("{frame} .left-patch", "{frame} .right-patch")
+  bridge = boxes(tab, "{frame} .bridge")
+  on_top = boxes(tab, "{frame} .letter").map(box => grown(box, 2.0, 2.0))
+    + boxes(tab, "{frame} .knob").map(box => grown(box, 12.0, 16.0))
+
+  expect Screenshots.colors(shot, body_of(tab, left), on_top) == [reference]
+  expect Screenshots.colors(
+    shot,
+    body_of(tab, right),
+    on_top + bridge.map(box => grown(box, 1.0, 1.0)),
+  ) == [paint(tab, right)]
+  for box in bridge {
+    expect Screenshots.colors(shot, [grown(box, -1.0, -1.0)], on_top) == [reference]
+  }
+}
+
+test "a reference's pixels stay the same through every swap, fade and reload" {
+  browser_only()
+  set_time_limit(240s)
+  tab = open_tab("/")
+  for plate in Plate.all {
+    open_screen(tab, plate.title)
+    reference = paint(tab, ".left-patch")
+    for miss in [0, -15, 15, -6][..plate.match_count] {
+      expect_true_paint(tab, "plate", reference)
+      adjust(tab, plate, miss)
+      expect_true_paint(tab, "plate", reference)
+      tab.click("They look the same")
+    }
+
+    for (slider, setting) in [
+      ("Bridge", "0"),
+      ("Bridge", "100"),
+      ("Bridge", "30"),
+      ("Fade the surroundings", "50"),
+      ("Fade the surroundings", "100"),
+    ] {
+      tab.type(slider, setting)
+      expect_true_paint(tab, "plate", reference)
+    }
+
+    tab.reload()
+    open_screen(tab, plate.title)
+    expect_true_paint(tab, "plate", reference)
+  }
+}
+
+test "the results and the studio show their paints unchanged" {
+  browser_only()
+  set_time_limit(240s)
+  tab = open_tab("/")
+  finish_every_plate(tab)
+  for plate in Plate.all[1..] {
+    open_screen(tab, plate.title)
+    reference = paint(tab, ".left-patch")
+    open_screen(tab, "Your results")
+    card = "#result-{plate.name}"
+    expect_true_paint(tab, "results", reference, frame: card)
+    pair = Screenshots.colors("results", body_of(tab, "{card} .pair"), [])
+    expect pair == [reference, paint(tab, "{card} .right-patch")]
+  }
+
+  open_screen(tab, "Studio")
+  tab.type("Both patches", "#4080c0")
+  for button in ["Swap sides", "In stripes", "In shadow", "Swap sides", "On grounds"] {
+    tab.click(button)
+    expect_true_paint(tab, "studio", "#4080c0")
+  }
+}
+
+test "a pointer, dark mode, a phone and print styles leave the paint alone" {
+  browser_only()
+  set_time_limit(240s)
+  tab = open_tab("/")
+  reference = paint(tab, ".left-patch")
+  tab.hover(css(".left-patch"))
+  expect_true_paint(tab, "device", reference)
+  tab.set_dark_mode(true)
+  expect_true_paint(tab, "device", reference)
+  tab.resize(390, 800)
+  expect_true_paint(tab, "device", reference)
+  tab.set_printing(true)
+  expect_true_paint(tab, "device", reference)
+}
