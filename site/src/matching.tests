@@ -1,6 +1,6 @@
-import test_tabs { css, open_tab, role }
+import test_tabs { BrowserTab, css, open_tab, role }
 import ./plate { Plate }
-import ./reader { adjust, fill, level_of, open_screen, submit_misses }
+import ./reader { adjust, fill, level_of, look_while_sealed, open_screen, submit_misses }
 
 with test_tabs
 
@@ -48,6 +48,45 @@ test "nothing on the page tells a right setting from a wrong one" {
     })
 
     expect screens[0] == screens[1] and screens[0] == screens[2]
+  }
+}
+
+// These reach a reader by a tooltip or a screen reader, and are in no screenshot.
+const unseen = [
+  "title", "role", "aria-label", "aria-labelledby", "aria-description", "aria-describedby",
+  "aria-valuetext", "aria-valuenow", "aria-invalid", "aria-pressed", "aria-current",
+  "aria-disabled", "min", "max",
+]
+
+// Those attributes of an element, and of all that's inside it.
+fn unseen_in(tab: BrowserTab, path: Str) -> List<Text> {
+  bearers = unseen.map(name => "[{name}]").join(", ")
+  var found = List<Text>()
+  if tab.count(css("{path}:is({bearers})")) > 0 {
+    found = unseen.filter_map(name => "{name}={try tab.attribute(css(path), name)}")
+  }
+
+  if tab.count(css("{path} :is({bearers})")) > 0 {
+    for child in 1..=tab.count(css("{path} > *")) {
+      found.append(unseen_in(tab, "{path} > :nth-child({child})"))
+    }
+  }
+
+  found
+}
+
+test "no word, tooltip or label depends on the answer while it's sealed" {
+  set_time_limit(240s)
+  var when_right = Map<Text, (Text, List<Text>)>()
+  look_while_sealed(
+    50,
+    (tab, moment) => when_right[moment] = (tab.screen(), unseen_in(tab, "main")),
+  )
+  expect when_right.any((_, seen) => seen.1.has("aria-label=Your patch"))
+  for reference in [51, 30] {
+    look_while_sealed(reference, (tab, moment) => {
+      expect when_right.get(moment) == (tab.screen(), unseen_in(tab, "main"))
+    })
   }
 }
 

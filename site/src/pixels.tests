@@ -4,19 +4,22 @@ import test_tabs { BoundingBox, BrowserTab, browser_only, css, open_tab }
 import ./plate { Plate }
 import ./reader { adjust, fill, finish_every_plate, open_screen }
 
-port Screenshots {
+pub port Screenshots {
   // Each color, such as "#0a141e", that's in one of the boxes `inside` and none of those `outside`.
   colors(name: Str, inside: [BoundingBox], outside: [BoundingBox]) -> List<Text>
+
+  // The first place, such as "20, 30", where two screenshots differ outside these boxes.
+  difference(name: Str, other: Str, outside: [BoundingBox]) -> Text?
 }
 
 with test_tabs
 with Screenshots = process("../../test/support/screenshots.mjs")
 
-fn boxes(tab: BrowserTab, selector: Str) -> List<BoundingBox> {
+pub fn boxes(tab: BrowserTab, selector: Str) -> List<BoundingBox> {
   if tab.count(css(selector)) == 0 { [] } else { tab.bounding_boxes(css(selector)) }
 }
 
-fn grown(box: BoundingBox, across: F64, down: F64) -> BoundingBox {
+pub fn grown(box: BoundingBox, across: F64, down: F64) -> BoundingBox {
   BoundingBox {
     x: box.x - across,
     y: box.y - down,
@@ -31,10 +34,10 @@ fn body_of(tab: BrowserTab, patch: Str) -> List<BoundingBox> {
     + boxes(tab, "{patch} polygon").map(box => grown(box, -0.2 * box.width, -1.5))
 }
 
-fn paint(tab: BrowserTab, selector: Str) -> Text { fill(tab, selector)[..7] }
+pub fn paint(tab: BrowserTab, selector: Str) -> Text { fill(tab, selector)[..7] }
 
 // Every pixel of the reference and the bridge is `reference`, and the other patch is its own paint.
-fn expect_true_paint(tab: BrowserTab, shot: Str, reference: Text, frame: Str = ".bench") {
+pub fn expect_true_paint(tab: BrowserTab, shot: Str, reference: Text, frame: Str = ".bench") {
   tab.screenshot(shot)
   (left, right) = ("{frame} .left-patch", "{frame} .right-patch")
   bridge = boxes(tab, "{frame} .bridge")

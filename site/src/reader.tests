@@ -1,6 +1,6 @@
 // Steps that the page tests share. This reader cheats, by reading the patches' paint.
 import colors
-import test_tabs { BrowserTab, css }
+import test_tabs { BrowserTab, css, open_blank_tab, wait }
 import ./plate { Plate }
 
 pub fn fill(tab: BrowserTab, selector: Str) -> Text {
@@ -45,4 +45,49 @@ pub fn finish_every_plate(tab: BrowserTab) {
   measure(tab, :warm_and_cool, [22, 8, 22, -20])
   measure(tab, :stripes, [-5, 5, -6, 4])
   measure(tab, :shadow, [15, -13, 10, -14])
+}
+
+// Opens the page in a new browser, where every plate has this reference, and the same sliders
+// whatever that is.
+fn open_with_reference(reference: Int) -> BrowserTab {
+  runs = Plate.all.map(plate => {
+    trials = List.filled(plate.match_count, Text(`{"lowest":10,"start":5}`)).join(",")
+    `{"plate":"` + plate.name + `","reference":` + "{reference}" + `,"trials":[` + trials + `]}`
+  })
+
+  tab = open_blank_tab(browser: "reference-{reference}")
+  tab.store(:local, "notebook", `{"runs":[` + runs.join(",") + `]}`)
+  tab.visit("/")
+  tab
+}
+
+// Sets every patch to level 50, and calls `look` at each moment when the answer is still sealed.
+// The reader's steps don't depend on `reference`, so nothing else on the page may.
+pub fn look_while_sealed(reference: Int, look: fn(BrowserTab, Str)) {
+  tab = open_with_reference(reference)
+  for plate in Plate.all {
+    open_screen(tab, plate.title)
+    expect level_of(tab, plate, ".left-patch") == reference
+    look(tab, "{plate.name}-untouched")
+    for number in 1..=plate.match_count {
+      if number == 4 {
+        open_screen(tab, "Your results")
+        look(tab, "{plate.name}-results")
+        open_screen(tab, plate.title)
+      }
+
+      tab.type("Your patch", "40")
+      expect level_of(tab, plate, ".right-patch") == 50
+
+      // A hint might wait for the pointer, or for a pause.
+      tab.hover(if number == 3 { "They look the same" } else { css("h1") })
+      wait(1m)
+      look(tab, "{plate.name}-match-{number}")
+      tab.click("They look the same")
+    }
+
+    look(tab, "{plate.name}-unbridged")
+  }
+
+  tab.close()
 }

@@ -62,7 +62,19 @@ function colors(name, inside, outside) {
   return [...found].map((rgb) => `#${rgb.toString(16).padStart(6, "0")}`);
 }
 
-const operations = { "Screenshots.colors": colors };
+function difference(name, otherName, outside) {
+  const [shot, other] = [load(name), load(otherName)];
+  assert(shot.width === other.width && shot.height === other.height, "the sizes differ");
+  for (let y = 0; y < shot.height; y++) {
+    for (let x = 0; x < shot.width; x++) {
+      if (shot.at(x, y) !== other.at(x, y) && !covers(outside, x, y)) return `${x}, ${y}`;
+    }
+  }
+
+  return null;
+}
+
+const operations = { "Screenshots.colors": colors, "Screenshots.difference": difference };
 
 for await (const line of createInterface({ input: process.stdin })) {
   const call = JSON.parse(line);
