@@ -13,7 +13,7 @@ pub port Screenshots {
 }
 
 with test_tabs
-with Screenshots = process("../../test/support/screenshots.mjs")
+with Screenshots = process("../../support/screenshots.mjs")
 
 pub fn boxes(tab: BrowserTab, selector: Str) -> List<BoundingBox> {
   if tab.count(css(selector)) == 0 { [] } else { tab.bounding_boxes(css(selector)) }

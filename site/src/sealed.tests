@@ -4,7 +4,7 @@ import ./pixels { Screenshots, boxes, expect_true_paint, grown, paint }
 import ./reader { look_while_sealed }
 
 with test_tabs
-with Screenshots = process("../../test/support/screenshots.mjs")
+with Screenshots = process("../../support/screenshots.mjs")
 
 // Chromium repaints only what has changed, and smooths an edge a little differently according to
 // how much that was. A new width for each look makes it paint the whole picture again.
