@@ -26,13 +26,18 @@ test "an effect is explained with the reader's own matches" {
 test "a reversed effect isn't given the textbook's explanation" {
   found = finding_for(:shadow, [-5, 5, -6, 4])
   expect found.headline == "The shadow moved you 5.0 steps, the unusual way."
-  expect found.conclusion.contains("looked darker in the shadow. That's the opposite")
+  expect found.conclusion
+    == "To you, the same paint looked darker in the shadow. That's the opposite of the checker "
+      + "shadow illusion. It can come of knowing the trick, and correcting too far."
 }
 
 test "each way of showing no effect gets its own reason" {
   for (misses, reason) in [
     ([0, 0, 0, 0], "You have no bias and no scatter."),
     ([-9, -7, -8, -9], "You went darker whichever way round"),
+    ([9, 7, 8, 9], "You went lighter whichever way round"),
+    ([9, 0, 8, 0], "Your bias is no larger than your scatter"),
+    ([0, -7, 0, -9], "Your bias is no larger than your scatter"),
     ([20, 6, -3, -9], "Your bias is no larger than your scatter"),
   ] {
     found = finding_for(:stripes, misses)

@@ -154,6 +154,8 @@ test "a reader who shoves the slider to its end is told so, and is shown no effe
   tab.type("Bridge", "100")
   expect tab.texts(css("h2")) == ["No effect to claim here."]
   expect tab.has_text(css(".caveat"), "The slider was at its end for 4 matches")
+  open_screen(tab, "Your results")
+  expect tab.has_text(css("#result-shadow"), "The slider was at its end for 4 matches")
 }
 
 test "trying again asks first, and then seals the plate again" {
