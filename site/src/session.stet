@@ -11,6 +11,14 @@ live store = storage.slot("notebook", Notebook(@first_seed))
 
 pub live notebook = @store.value
 
+// Until the first deal is saved, each tab and each reload has references of its own. Text that
+// can't be read may be another version's results, so merely opening the page leaves that alone.
+task save_first_deal {
+  if @store.found is none and not @store.is_unreadable {
+    @store.change(_ => {})
+  }
+}
+
 fn new_seed() -> Int { Random.below(1_000_000_000) }
 
 pub fn submit(seen: Run, notch: Notch) { @store.change(it => it.submit(seen, notch)) }

@@ -19,6 +19,28 @@ test "a reload keeps the results, the reference and the reader's place" {
   expect tab.is_visible("Yours is 8 steps lighter.") and tab.value("Bridge") == "100"
 }
 
+test "a reload before the first match keeps every reference" {
+  tab = open_tab("/")
+  for plate in Plate.all {
+    open_screen(tab, plate.title)
+    reference = fill(tab, ".left-patch")
+    tab.reload()
+    open_screen(tab, plate.title)
+    expect fill(tab, ".left-patch") == reference
+  }
+}
+
+test "the first match in one tab swaps the other's surroundings, and keeps its reference" {
+  for plate in Plate.all[1..] {
+    (one, other) = (open_tab("/", browser: plate.name), open_tab("/", browser: plate.name))
+    open_screen(other, plate.title)
+    reference = fill(other, ".left-patch")
+    submit_misses(one, plate, [4])
+    expect other.has_text(css(".progress"), "The reference hasn't changed at all.")
+    expect fill(other, ".left-patch") == reference
+  }
+}
+
 test "a match in one tab starts the other's slider over" {
   (one, other) = (open_tab("/"), open_tab("/"))
   open_screen(other, "Shadow")
@@ -46,6 +68,13 @@ test "saved text that has a bridge before its matches is refused" {
   tab.reload()
   open_screen(tab, "Stripes")
   expect tab.is_visible("Match 1 of 4.")
+}
+
+test "opening the page doesn't replace saved text that it can't read" {
+  tab = open_tab("/")
+  tab.store(:local, "notebook", "from another version")
+  tab.reload()
+  expect tab.is_visible("Your patch") and tab.stored(:local, "notebook") == "from another version"
 }
 
 test "a browser that can't save still measures" {
