@@ -77,6 +77,26 @@ test "opening the page doesn't replace saved text that it can't read" {
   expect tab.is_visible("Your patch") and tab.stored(:local, "notebook") == "from another version"
 }
 
+test "two tabs have the same references when what's saved can't be read" {
+  for plate in Plate.all[1..] {
+    one = open_tab("/", browser: plate.name)
+    one.store(:local, "notebook", "from another version")
+    other = open_tab("/", browser: plate.name)
+    open_screen(other, plate.title)
+    reference = fill(other, ".left-patch")
+    submit_misses(one, plate, [4])
+    expect other.has_text(css(".progress"), "The reference hasn't changed at all.")
+    expect fill(other, ".left-patch") == reference
+  }
+}
+
+test "a notebook that's lost while the page is open isn't dealt over again" {
+  tab = open_tab("/")
+  seen = play_shadow(tab)
+  tab.store(:local, "notebook", none)
+  expect play_shadow(tab) != seen
+}
+
 test "a browser that can't save still measures" {
   tab = open_tab("/")
   tab.set_storage_full(true)
