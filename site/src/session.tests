@@ -97,6 +97,32 @@ test "a notebook that's lost while the page is open isn't dealt over again" {
   expect play_shadow(tab) != seen
 }
 
+type Event = submit | reload | clear | garble
+
+test "tabs agree on a reference, and only losing the notebook changes it" (
+  events: [(Event, Bool); 6],
+) {
+  set_time_limit(120s)
+  tabs = [open_tab("/"), open_tab("/")]
+  for tab in tabs { open_screen(tab, "Stripes") }
+  var reference = fill(tabs[0], ".left-patch")
+  for (event, is_in_first) in events {
+    tab = if is_in_first { tabs[0] } else { tabs[1] }
+    match event {
+      :submit => if tab.is_visible("Your patch") { submit_misses(tab, :stripes, [4]) }
+      :reload => {
+        tab.reload()
+        open_screen(tab, "Stripes")
+      }
+      :clear => for key in tab.stored_keys(:local) { tab.store(:local, key, none) }
+      :garble => tab.store(:local, "notebook", "from another version")
+    }
+
+    if event is :clear | :garble { reference = fill(tab, ".left-patch") }
+    expect tabs.map(it => fill(it, ".left-patch")) == [reference, reference]
+  }
+}
+
 test "a browser that can't save still measures" {
   tab = open_tab("/")
   tab.set_storage_full(true)
