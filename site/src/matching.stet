@@ -9,6 +9,9 @@ import ./scene { scene_for }
 import ./session
 
 pub view Matching(run: Run, question: Question) {
+  // Another tab can replace the whole notebook while this plate is open.
+  var first_reference = run.reference_color()
+
   <div class="spread">
     <section class="prose lead">
       <h2>{essays.headline(run.plate)}</h2>
@@ -18,7 +21,11 @@ pub view Matching(run: Run, question: Question) {
     <Bench key="{question.index} {question.lowest} {question.start}" run={run} question={question}/>
     <section class="prose rest">
       if run.plate.match_count > 1 {
-        <Progress index={question.index} count={run.plate.match_count}/>
+        <Progress
+          index={question.index}
+          count={run.plate.match_count}
+          is_replaced={run.reference_color() != @first_reference}
+        />
       }
       <p class="aside">
         "Go by how it looks. If you correct for a trick that you expect, you'll measure your guess and not your eye."
@@ -81,7 +88,7 @@ view Bench(run: Run, question: Question) {
   </form>
 }
 
-view Progress(index: Int, count: Int) {
+view Progress(index: Int, count: Int, is_replaced: Bool) {
   <div class="progress">
     <div class="pips" aria-hidden="true">
       for pip in 0..count {
@@ -90,7 +97,9 @@ view Progress(index: Int, count: Int) {
     </div>
     <p role="status">
       <strong>"Match {index + 1} of {count}."</strong>
-      if index > 0 {
+      if is_replaced {
+        " This plate has been given a new reference since you opened it."
+      } else if index > 0 {
         " The surroundings have changed sides. The reference hasn't changed at all."
       }
     </p>

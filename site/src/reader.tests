@@ -49,7 +49,7 @@ pub fn finish_every_plate(tab: BrowserTab) {
 
 // Opens the page in a new browser, where every plate has this reference, and the same sliders
 // whatever that is.
-fn open_with_reference(reference: Int) -> BrowserTab {
+pub fn open_with_reference(reference: Int) -> BrowserTab {
   runs = Plate.all.map(plate => {
     trials = List.filled(plate.match_count, Text(`{"lowest":10,"start":5}`)).join(",")
     `{"plate":"` + plate.name + `","reference":` + "{reference}" + `,"trials":[` + trials + `]}`

@@ -6,16 +6,23 @@ import ./notebook { Notebook }
 import ./plate { Plate }
 import ./run { Notch, Run }
 
-var first_seed = new_seed()
-live store = storage.slot("notebook", Notebook(@first_seed))
+// While no notebook can be read, one is dealt from a seed that tabs and reloads share. Saving that
+// deal instead would replace text that may be another version's results.
+var unused_seed = new_seed()
+live shared_seed = storage.slot("seed", @unused_seed)
+live store = storage.slot("notebook", Notebook(@shared_seed.value))
 
 pub live notebook = @store.value
 
-// Until the first deal is saved, each tab and each reload has references of its own. Text that
-// can't be read may be another version's results, so merely opening the page leaves that alone.
-task save_first_deal {
-  if @store.found is none and not @store.is_unreadable {
-    @store.change(_ => {})
+task keep_a_seed_ready {
+  restart on @store.found is none, @shared_seed.found is none
+
+  if @store.found is none {
+    @shared_seed.change(_ => {})
+  } else {
+    // The reader will see this notebook's answers, so if it's lost it mustn't be dealt again.
+    @unused_seed = new_seed()
+    @shared_seed.set(@unused_seed)
   }
 }
 

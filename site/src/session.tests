@@ -1,5 +1,5 @@
 import test_tabs { BrowserTab, css, open_tab }
-import ./reader { adjust, fill, level_of, measure, open_screen, submit_misses }
+import ./reader { adjust, fill, level_of, measure, open_screen, open_with_reference, submit_misses }
 
 with test_tabs
 
@@ -105,11 +105,15 @@ test "tabs agree on a reference, and only losing the notebook changes it" (
   set_time_limit(120s)
   tabs = [open_tab("/"), open_tab("/")]
   for tab in tabs { open_screen(tab, "Stripes") }
-  var reference = fill(tabs[0], ".left-patch")
+
+  // A tab holds on to its notebook when the saved one is garbled, until that's replaced.
+  var is_saved = false, may_be_held = false
   for (event, is_in_first) in events {
-    tab = if is_in_first { tabs[0] } else { tabs[1] }
+    (tab, other) = if is_in_first { (tabs[0], tabs[1]) } else { (tabs[1], tabs[0]) }
+    if event == :submit and not tab.is_visible("Your patch") { continue }
+    earlier = [tab, other].map(it => fill(it, ".left-patch"))
     match event {
-      :submit => if tab.is_visible("Your patch") { submit_misses(tab, :stripes, [4]) }
+      :submit => submit_misses(tab, :stripes, [4])
       :reload => {
         tab.reload()
         open_screen(tab, "Stripes")
@@ -118,9 +122,23 @@ test "tabs agree on a reference, and only losing the notebook changes it" (
       :garble => tab.store(:local, "notebook", "from another version")
     }
 
-    if event is :clear | :garble { reference = fill(tab, ".left-patch") }
-    expect tabs.map(it => fill(it, ".left-patch")) == [reference, reference]
+    now = [tab, other].map(it => fill(it, ".left-patch"))
+    if event == :submit { expect now[0] == earlier[0] }
+    if event != :clear and not may_be_held { expect now == earlier }
+    if now[1] != earlier[1] { expect not other.has_text(css("main"), "hasn't changed") }
+    if event is :submit | :clear { (is_saved, may_be_held) = (event == :submit, false) }
+    if event == :garble { may_be_held = is_saved }
+    if not may_be_held { expect now[0] == now[1] }
   }
+}
+
+test "a tab whose reference has been replaced says so" {
+  tab = open_with_reference(50)
+  submit_misses(tab, :stripes, [4])
+  saved = tab.stored(:local, "notebook") else panic("nothing was saved")
+  tab.store(:local, "notebook", saved.replace(`"reference":50`, `"reference":51`))
+  expect tab.texts(css(".progress"))
+    == ["Match 2 of 4. This plate has been given a new reference since you opened it."]
 }
 
 test "a browser that can't save still measures" {
