@@ -60,6 +60,18 @@ test "a plate that's dealt again in one tab is sealed in the other" {
   expect one.count(css(".bridge, .rgb")) == 0 and one.is_visible("Your patch")
 }
 
+test "a late yes to trying again doesn't erase matches that were made since the question" {
+  (one, other) = (open_tab("/"), open_tab("/"))
+  measure(one, :shadow, [9, -9, 9, -9])
+  one.click("Try again")
+  open_screen(other, "Shadow")
+  other.click("Try again")
+  other.click("Erase and try again")
+  submit_misses(other, :shadow, [4, -4, 6])
+  one.click("Erase and try again")
+  expect one.is_visible("Match 4 of 4.") and other.is_visible("Match 4 of 4.")
+}
+
 test "saved text that has a bridge before its matches is refused" {
   tab = open_tab("/")
   submit_misses(tab, :stripes, [5])
