@@ -14,6 +14,13 @@ pub type Notebook { pub readonly runs: List<Run> }
         and @runs[i].has_same_deal((old self).runs[i])
     }
   }
+  // Until its answer has been shown, nothing takes a plate's deal or its matches away.
+  claim every method {
+    every i, earlier in (old self).runs {
+      earlier.is_bridged
+        or (@runs[i].has_same_deal(earlier) and @runs[i].submitted.starts_with(earlier.submitted))
+    }
+  }
 
 pub Notebook is Json
 
