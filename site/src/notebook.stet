@@ -67,15 +67,24 @@ pub fn Notebook.lay_bridge(edit self, plate: Plate) {
   @runs[Int(plate)].lay_bridge()
 }
 
-pub fn Notebook.deal_again(edit self, plate: Plate, seed: Int) {
+// `seen` is the result that the reader agreed to erase, which another tab may have replaced since.
+pub fn Notebook.deal_again(edit self, seen: Run, seed: Int) {
   // The new run comes from the seed alone, so nothing is left of the answer that was seen.
-  claim @run(plate) == deal(plate, seed)
-  claim @run(plate).submitted.is_empty() and not @run(plate).is_bridged
-  claim every other: Plate {
-    other == plate or identical(@run(other), (old self).run(other))
+  claim if old @run(seen.plate) == seen and seen.is_bridged {
+    @run(seen.plate) == deal(seen.plate, seed)
+      and @run(seen.plate).submitted.is_empty()
+      and not @run(seen.plate).is_bridged
+  } else {
+    identical(self, old self)
   }
 
-  @runs[Int(plate)] = deal(plate, seed)
+  claim every other: Plate {
+    other == seen.plate or identical(@run(other), (old self).run(other))
+  }
+
+  if @run(seen.plate) == seen and seen.is_bridged {
+    @runs[Int(seen.plate)] = deal(seen.plate, seed)
+  }
 }
 
 pub fn Notebook.first_unfinished(self) -> Plate? {

@@ -15,7 +15,7 @@ test "a plate is finished by its bridge, until it's dealt again" {
   }
 
   expect notebook.first_unfinished() is none
-  notebook.deal_again(:stripes, 2)
+  notebook.deal_again(copy notebook.run(:stripes), 2)
   expect notebook.first_unfinished() == Plate.stripes
   expect notebook.run(:stripes).submitted.is_empty()
 }

@@ -41,7 +41,7 @@ pub view Reveal(run: Run, children: view()) {
         if finding.caveat is some(caveat) { <p class="aside caveat">{caveat}</p> }
         <div class="onward">
           children()
-          <button class="ghost" on.click={session.try_again(run.plate)}>"Try again"</button>
+          <button class="ghost" on.click={session.try_again(run)}>"Try again"</button>
         </div>
       </section>
     }

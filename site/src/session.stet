@@ -32,13 +32,13 @@ pub fn submit(seen: Run, notch: Notch) { @store.change(it => it.submit(seen, not
 
 pub fn lay_bridge(plate: Plate) { @store.change(it => it.lay_bridge(plate)) }
 
-pub action try_again(plate: Plate) {
+pub action try_again(seen: Run) {
   skip if running
 
   detail = "The reference will be drawn afresh, and your result for this plate erased."
   if await dialog.confirm("Try this plate again?", detail: detail, accept: "Erase and try again") {
     seed = new_seed()
-    @store.change(it => it.deal_again(plate, seed))
+    @store.change(it => it.deal_again(seen, seed))
   }
 }
 

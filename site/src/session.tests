@@ -61,6 +61,7 @@ test "a plate that's dealt again in one tab is sealed in the other" {
 }
 
 test "a late yes to trying again doesn't erase matches that were made since the question" {
+  is_finished = each(false, true)
   (one, other) = (open_tab("/"), open_tab("/"))
   measure(one, :shadow, [9, -9, 9, -9])
   one.click("Try again")
@@ -68,8 +69,10 @@ test "a late yes to trying again doesn't erase matches that were made since the 
   other.click("Try again")
   other.click("Erase and try again")
   submit_misses(other, :shadow, [4, -4, 6])
+  if is_finished { measure(other, :shadow, [-6]) }
   one.click("Erase and try again")
-  expect one.is_visible("Match 4 of 4.") and other.is_visible("Match 4 of 4.")
+  kept = if is_finished { "The shadow moved you 5.0 steps." } else { "Match 4 of 4." }
+  expect one.is_visible(kept) and other.is_visible(kept)
 }
 
 test "saved text that has a bridge before its matches is refused" {
