@@ -45,6 +45,15 @@ test "each way of showing no effect gets its own reason" {
   }
 }
 
+test "a reader whose repeats agree exactly isn't called shaky" {
+  found = finding_for(:shadow, [20, -1, 20, -1])
+  expect found.headline == "No effect to claim here." and not found.conclusion.contains("shaky")
+}
+
+test "one wild miss isn't called a habit" {
+  expect finding_for(:shadow, [1, 1, 40, 1]).conclusion.contains("shaky")
+}
+
 test "a finding of no effect tells of the matches, and adds nothing" {
   for (plate, usual, swapped, effect) in [
     (Plate.light_and_dark, "on the dark ground", "on the light ground", "lightness contrast"),
