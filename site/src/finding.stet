@@ -3,14 +3,15 @@ import ./essays
 import ./plate { Plate }
 import ./run { Match }
 import ./scale { Scale }
-import ./tally { Tally }
+import ./tally { Tally, scatter_is_mostly_lean }
 
 pub data Finding { headline: Text, account: Text, conclusion: Text, caveat: Text? = none }
 
 pub fn Finding.of(plate: Plate, matches: [Match]) -> Finding {
   require not matches.is_empty()
   claim if Tally.of(matches) is some(found) and found.verdict() == :no_claim {
-    result.headline == "No effect to claim here." and claims_nothing(plate, result.conclusion)
+    result.headline == "No effect to claim here."
+      and claims_nothing(plate, found, result.conclusion)
   }
 
   claim if Tally.of(matches) is some(found) and found.verdict() != :no_claim {
@@ -42,17 +43,26 @@ pub fn Finding.of(plate: Plate, matches: [Match]) -> Finding {
   Finding { headline, account: account(plate, matches), conclusion, caveat: caveat(matches) }
 }
 
-// All that may be concluded for a reader with no effect: a reason, a denial, and not a word more.
-spec fn claims_nothing(plate: Plate, conclusion: Str) -> Bool {
-  habit =
-    "whichever way round the picture was, as a habit or an unevenly lit screen would make you."
+// All that may be concluded for a reader with no effect: the reason that fits her matches, a
+// denial, and not a word more.
+spec fn claims_nothing(plate: Plate, tally: Tally, conclusion: Str) -> Bool {
   denial =
     "This plate looks for {essays.terms(plate).effect}, and these four matches don't show it."
-  conclusion == "You have no bias and no scatter. {denial}"
-    or conclusion == "You went {plate.scale.more} {habit} {denial}"
-    or conclusion == "You went {plate.scale.less} {habit} {denial}"
-    or conclusion
+  if tally.pulls() == [0, 0, 0, 0] {
+    return conclusion == "You have no bias and no scatter. {denial}"
+  }
+
+  if not scatter_is_mostly_lean(tally) {
+    return conclusion
       == "Your bias is no larger than your scatter, so it could be just shaky matching. {denial}"
+  }
+
+  went_over = tally.first + tally.third > tally.second + tally.fourth
+  way = if went_over { plate.scale.more } else { plate.scale.less }
+  habit = "as a habit or an unevenly lit screen would make you. {denial}"
+  conclusion == "You went {way} whichever way round the picture was, {habit}"
+    or conclusion
+      == "Your bias is no larger than your scatter. Most of that scatter is because you leaned {way} overall, {habit}"
 }
 
 fn caveat(matches: [Match]) -> Text? {
@@ -109,7 +119,7 @@ fn how_it_looked(plate: Plate, direction: Str) -> Text {
 }
 
 fn no_claim(plate: Plate, matches: [Match]) -> Text {
-  claim claims_nothing(plate, result)
+  claim if Tally.of(matches) is some(tally) { claims_nothing(plate, tally, result) }
 
   reason: Text = if matches.all(it => it.miss() == 0) {
     "You have no bias and no scatter."

@@ -78,4 +78,15 @@ spec fn bias_exceeds_scatter(tally: Tally) -> Bool {
   3 * square(mean) > deviations
 }
 
+// A reader's lean is her mean miss, with nothing negated. This is true if taking it off every miss
+// would leave less than half of the variance. It works in quarters of a step.
+pub spec fn scatter_is_mostly_lean(tally: Tally) -> Bool {
+  mean = tally.first + tally.second + tally.third + tally.fourth
+  lean = tally.first - tally.second + tally.third - tally.fourth
+  (a, b) = (4 * tally.first - mean, 4 * tally.second - mean)
+  (c, d) = (4 * tally.third - mean, 4 * tally.fourth - mean)
+  without_lean = square(a - lean) + square(b + lean) + square(c - lean) + square(d + lean)
+  2 * without_lean < square(a) + square(b) + square(c) + square(d)
+}
+
 spec fn square(n: Int) -> Int { n * n }
