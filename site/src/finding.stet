@@ -37,7 +37,7 @@ pub fn Finding.of(plate: Plate, matches: [Match]) -> Finding {
   (headline, conclusion) = match tally.verdict() {
     :usual_effect => ("{moved}.", usual_effect(plate))
     :reverse_effect => ("{moved}, the unusual way.", reverse_effect(plate))
-    :no_claim => (Text("No effect to claim here."), no_claim(plate, matches))
+    :no_claim => (Text("No effect to claim here."), no_claim(plate, tally))
   }
 
   Finding { headline, account: account(plate, matches), conclusion, caveat: caveat(matches) }
@@ -57,12 +57,16 @@ spec fn claims_nothing(plate: Plate, tally: Tally, conclusion: Str) -> Bool {
       == "Your bias is no larger than your scatter, so it could be just shaky matching. {denial}"
   }
 
-  went_over = tally.first + tally.third > tally.second + tally.fourth
-  way = if went_over { plate.scale.more } else { plate.scale.less }
+  // The second and fourth pulls are misses that have been negated.
+  (a, b, c, d) = (tally.first, tally.second, tally.third, tally.fourth)
+  way = if a + c > b + d { plate.scale.more } else { plate.scale.less }
   habit = "as a habit or an unevenly lit screen would make you. {denial}"
-  conclusion == "You went {way} whichever way round the picture was, {habit}"
-    or conclusion
-      == "Your bias is no larger than your scatter. Most of that scatter is because you leaned {way} overall, {habit}"
+  if (a > 0 and b < 0 and c > 0 and d < 0) or (a < 0 and b > 0 and c < 0 and d > 0) {
+    return conclusion == "You went {way} whichever way round the picture was, {habit}"
+  }
+
+  conclusion
+    == "Your bias is no larger than your scatter. Most of that scatter is because you leaned {way} overall, {habit}"
 }
 
 fn caveat(matches: [Match]) -> Text? {
@@ -118,16 +122,20 @@ fn how_it_looked(plate: Plate, direction: Str) -> Text {
   "To you, the same paint looked {direction} {essays.terms(plate).usual_place}."
 }
 
-fn no_claim(plate: Plate, matches: [Match]) -> Text {
-  claim if Tally.of(matches) is some(tally) { claims_nothing(plate, tally, result) }
+fn no_claim(plate: Plate, tally: Tally) -> Text {
+  claim claims_nothing(plate, tally, result)
 
-  reason: Text = if matches.all(it => it.miss() == 0) {
+  misses = tally.misses()
+  way = plate.scale.direction(misses.sum())
+  habit = "as a habit or an unevenly lit screen would make you."
+  reason: Text = if misses.all(it => it == 0) {
     "You have no bias and no scatter."
-  } else if matches.all(it => it.miss() > 0) or matches.all(it => it.miss() < 0) {
-    "You went {plate.scale.direction(matches[0].miss())} whichever way round the picture was, "
-      + "as a habit or an unevenly lit screen would make you."
-  } else {
+  } else if not tally.is_mostly_lean() {
     "Your bias is no larger than your scatter, so it could be just shaky matching."
+  } else if misses.all(it => it > 0) or misses.all(it => it < 0) {
+    "You went {way} whichever way round the picture was, {habit}"
+  } else {
+    "Your bias is no larger than your scatter. Most of that scatter is because you leaned {way} overall, {habit}"
   }
 
   "{reason} This plate looks for {essays.terms(plate).effect}, and these four matches don't show it."

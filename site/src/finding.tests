@@ -36,8 +36,14 @@ test "each way of showing no effect gets its own reason" {
     ([0, 0, 0, 0], "You have no bias and no scatter."),
     ([-9, -7, -8, -9], "You went darker whichever way round"),
     ([9, 7, 8, 9], "You went lighter whichever way round"),
-    ([9, 0, 8, 0], "Your bias is no larger than your scatter"),
-    ([0, -7, 0, -9], "Your bias is no larger than your scatter"),
+    (
+      [9, 0, 8, 0],
+      "Your bias is no larger than your scatter. Most of that scatter is because you leaned lighter",
+    ),
+    (
+      [0, -7, 0, -9],
+      "Your bias is no larger than your scatter. Most of that scatter is because you leaned darker",
+    ),
     ([20, 6, -3, -9], "Your bias is no larger than your scatter"),
   ] {
     found = finding_for(:stripes, misses)

@@ -32,6 +32,8 @@ pub fn Tally.of(matches: [Match]) -> Tally? {
 
 pub fn Tally.pulls(self) -> [Int; 4] { [@first, @second, @third, @fourth] }
 
+pub fn Tally.misses(self) -> [Int; 4] { [@first, -@second, @third, -@fourth] }
+
 // The mean of the pulls.
 pub fn Tally.bias(self) -> F64 { F64(@total()) / 4.0 }
 
@@ -50,6 +52,19 @@ pub fn Tally.verdict(self) -> Verdict {
   total = @total()
   if 3 * total * total <= 4 * @twelve_variances() { return :no_claim }
   if total > 0 { :usual_effect } else { :reverse_effect }
+}
+
+// Scatter has two parts: a lean to one side, which sets the two arrangements apart, and shakiness,
+// which sets an arrangement's two matches apart.
+pub fn Tally.is_mostly_lean(self) -> Bool {
+  claim result == scatter_is_mostly_lean(self)
+
+  // A reader who repeats herself exactly isn't shaky, so any scatter that she has is lean.
+  claim if @first == @third and @second == @fourth { result == (@first != @second) }
+
+  lean = @first - @second + @third - @fourth
+  (usual_gap, swapped_gap) = (@first - @third, @second - @fourth)
+  lean * lean > 2 * (usual_gap * usual_gap + swapped_gap * swapped_gap)
 }
 
 fn Tally.total(self) -> Int { @first + @second + @third + @fourth }
