@@ -26,6 +26,14 @@ test "there's no bridge until the last match is in, and no figures until it land
   }
 }
 
+test "a bridge that stops just inside the reader's bars has landed" {
+  tab = open_tab("/")
+  submit_misses(tab, :stripes, [9, -9, 8, -8])
+  tab.type("Bridge", "85")
+  expect tab.texts(css("h2")) == ["The stripes moved you 8.5 steps."]
+  expect tab.count(css(".landing")) == 1
+}
+
 test "the bridge and the figures are of the paints that were matched" {
   tab = open_tab("/")
   open_screen(tab, "Stripes")
