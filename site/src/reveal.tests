@@ -34,6 +34,21 @@ test "a bridge that stops just inside the reader's bars has landed" {
   expect tab.count(css(".landing")) == 1
 }
 
+test "on every plate, the result appears just when the bridge is drawn over the other patch" {
+  set_time_limit(120s)
+  tab = open_tab("/")
+  for plate in Plate.all {
+    submit_misses(tab, plate, List.filled(plate.match_count, 5))
+    patch = tab.bounding_box(css(".right-patch"))
+    for reach in 70..=100 {
+      tab.type("Bridge", "{reach}")
+      bridge = tab.bounding_box(css(".bridge"))
+      covers_a_pixel = bridge.x + bridge.width >= patch.x + 1.0
+      expect (plate, reach, tab.is_visible("Try again")) == (plate, reach, covers_a_pixel)
+    }
+  }
+}
+
 test "the bridge and the figures are of the paints that were matched" {
   tab = open_tab("/")
   open_screen(tab, "Stripes")
