@@ -9,9 +9,6 @@ const stripe_height = 14.0
 const stripe_count = 40
 const bar_width = 200.0
 
-// A bridge that has come this many percent of the way overlaps the right patch, in every layout.
-pub const joining_reach = 90
-
 // `reach` is how far the bridge has come and `fade` how far the surroundings have gone, in percent.
 pub view Picture(
   scene: Scene,
@@ -99,7 +96,7 @@ view Bridge(layout: Layout, left: Color, right: Color, reach: Int) {
   <g shape-rendering="crispEdges">
     // The gaps between bars are filled where the bridge lands, so that solid paint meets solid
     // paint.
-    if layout == :stripes and reach >= joining_reach {
+    if layout == :stripes and reach >= layout.joining_reach {
       bars_x = middle + layout.spread - bar_width / 2.0
       <rect
         class="landing"

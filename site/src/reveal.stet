@@ -3,7 +3,7 @@ import ./bridge_handle { BridgeHandle }
 import ./chart { Chart, extent_of }
 import ./finding { Finding }
 import ./patch_labels { PatchLabels }
-import ./picture { Picture, joining_reach }
+import ./picture { Picture }
 import ./run { Run }
 import ./scene { scene_for }
 import ./session
@@ -57,7 +57,8 @@ view Bench(run: Run) {
 
   fn pull_bridge(to: Int) {
     @reach = to
-    if to >= joining_reach and not run.is_bridged { session.lay_bridge(run.plate) }
+    has_landed = to >= scene_for(run.plate).layout.joining_reach
+    if has_landed and not run.is_bridged { session.lay_bridge(run.plate) }
   }
 
   made = run.matches().get(@shown) else return
