@@ -25,6 +25,13 @@ test "a picture and its controls are in view together on a short laptop" {
   expect bench.y + bench.height <= 620.0
 }
 
+test "a phone on its side has room for the patches and the slider together" {
+  tab = open_tab("/")
+  tab.resize(740, 320)
+  (patch, slider) = (tab.bounding_box(css(".left-patch")), tab.bounding_box("Your patch"))
+  expect slider.y + slider.height - patch.y <= 320.0
+}
+
 test "the page stands up to random use" {
   set_time_limit(120s)
   tab = open_tab("/")
