@@ -32,6 +32,22 @@ test "a phone on its side has room for the patches and the slider together" {
   expect slider.y + slider.height - patch.y <= 320.0
 }
 
+test "in a window of any shape, the whole picture fits with its slider and its button" {
+  set_time_limit(120s)
+  tab = open_tab("/")
+  open_screen(tab, "Warm and cool")
+  for width in [340, 480, 568, 667, 740, 799, 800, 932, 1366, 2560] {
+    for height in [300, 360, 430, 620, 1000] {
+      // Below this width, the controls take three lines.
+      if width < 544 and height < 430 { continue }
+      tab.resize(width, height)
+      (bench, picture) = (tab.bounding_box(css(".bench")), tab.bounding_box(css(".picture")))
+      fits = bench.height <= F64(height) and picture.width >= 280.0
+      expect (width, height, fits) == (width, height, true)
+    }
+  }
+}
+
 test "the page stands up to random use" {
   set_time_limit(120s)
   tab = open_tab("/")
