@@ -80,11 +80,20 @@ main:focus-visible { outline: none; }
   gap: 1rem;
   align-content: start;
   max-width: none;
+  --below-picture: 6.5rem;
+}
+
+@media (width < 35.5rem) { .bench { --below-picture: 12rem; } }
+
+/* In a short window the picture narrows, so that it's in view with the slider that changes it. */
+.bench > :first-child {
+  width: min(100%, max(18rem, (100svh - var(--below-picture)) * 12 / 7));
+  margin-inline: auto;
 }
 
 .controls { display: flex; flex-wrap: wrap; align-items: center; gap: 0.75rem 1.5rem; }
 
-@media (width >= 50rem) {
+@media (width >= 50rem) and (height >= 26rem) {
   .spread {
     /* The picture is only as large as leaves room for its controls in the window. */
     grid-template-columns: minmax(0, max(26rem, (100svh - 15rem) * 12 / 7)) minmax(18rem, 21.5rem);
