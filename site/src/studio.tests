@@ -29,3 +29,28 @@ test "an idea sets the picture and the pickers, and outlasts a visit to another 
   expect fill(tab, ".stage .odd-stripes") == "#ffd92eff"
   expect tab.value("Both patches") == "#ee5a52"
 }
+
+test "the reader's paint outlasts a reload" {
+  tab = open_tab("/")
+  open_screen(tab, "Studio")
+  tab.type("Both patches", "#0a141e")
+  tab.reload()
+  open_screen(tab, "Studio")
+  expect tab.value("Both patches") == "#0a141e"
+}
+
+test "an idea asks before it replaces a color of the reader's own" {
+  picker = each("Both patches", "Company 1", "Company 2")
+  tab = open_tab("/")
+  open_screen(tab, "Studio")
+  tab.type(picker, "#0a141e")
+  tab.click("Coral")
+  expect tab.value(picker) == "#0a141e"
+  tab.click("Replace my colors")
+  expect tab.value("Both patches") == "#ee5a52"
+
+  // Now she has none to lose.
+  tab.click("In shadow")
+  tab.click("Moss")
+  expect tab.value("Both patches") == "#93a061"
+}
