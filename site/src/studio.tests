@@ -1,4 +1,4 @@
-import test_tabs { css, open_tab }
+import test_tabs { BrowserTab, css, open_tab }
 import ./reader { fill, open_screen }
 
 with test_tabs
@@ -53,4 +53,47 @@ test "an idea asks before it replaces a color of the reader's own" {
   tab.click("In shadow")
   tab.click("Moss")
   expect tab.value("Both patches") == "#93a061"
+}
+
+fn study_in(tab: BrowserTab) -> List<Text> {
+  beside_left = ".stage :is(.left-ground, .odd-stripes, .floor)"
+  ["Both patches", "Company 1", "Company 2"].map(picker => tab.value(picker))
+    + tab.texts(css("[aria-pressed=true]"))
+    + ["fill", "transform"].filter_map(name => tab.attribute(css(beside_left), name))
+}
+
+table Control | label: Str {
+  paint       | "Both patches"
+  first       | "Company 1"
+  second      | "Company 2"
+  grounds     | "On grounds"
+  stripes     | "In stripes"
+  floor       | "In shadow"
+  swap        | "Swap sides"
+  idea        | "Mint"
+}
+
+test "a color stays until the reader replaces it, and a reload changes nothing" (
+  steps: [(Control, u8); 5],
+) {
+  set_time_limit(120s)
+  tab = open_tab("/")
+  open_screen(tab, "Studio")
+  var picked = Map<Text, Text>()
+  for (control, red) in steps {
+    if control is :paint | :first | :second {
+      color = "#{red.hex(2)}141e"
+      tab.type(control.label, color)
+      picked[control.label] = color
+    } else {
+      tab.click(control.label)
+      if tab.is_visible("Cancel") { tab.click("Cancel") }
+    }
+  }
+
+  made = study_in(tab)
+  tab.reload()
+  open_screen(tab, "Studio")
+  expect study_in(tab) == made
+  for picker, color in picked { expect tab.value(picker) == color }
 }
