@@ -1,5 +1,8 @@
 // A place to play, where the reader picks the colors and nothing is measured.
 import colors { Color }
+import json { Json }
+import storage
+import widgets/dialog
 import ./bridge_handle { BridgeHandle }
 import ./patch_labels { PatchLabels }
 import ./picture { Picture }
@@ -14,19 +17,32 @@ table Idea | title: Str | layout: Layout | patch: Str | first: Str | second: Str
   dusk     | "Dusk"     | :floor         | "#7a665c"  | "#7a665c"  | "#f4ccb8"
 }
 
-fn Idea.scene(self) -> Scene {
-  Scene { layout: @layout, first: hex(@first), second: hex(@second) }
+data Study { layout: Layout, paint: Color, first: Color, second: Color, is_swapped: Bool = false }
+
+Study is Json
+
+fn Study.scene(self) -> Scene { Scene { layout: @layout, first: @first, second: @second } }
+
+fn Study.colors(self) -> [Color; 3] { [@paint, @first, @second] }
+
+fn Idea.study(self) -> Study {
+  Study { layout: @layout, paint: hex(@patch), first: hex(@first), second: hex(@second) }
 }
 
-// These are outside the view, so that a visit to another screen doesn't lose them.
-var study = Idea.ochre.scene()
-var paint = hex(Idea.ochre.patch)
-var is_swapped = false
+live store = storage.slot("study", Idea.ochre.study())
+live study = @store.value
 
-fn start_from(idea: Idea) {
-  @study = idea.scene()
-  @paint = hex(idea.patch)
-  @is_swapped = false
+action start_from(idea: Idea) {
+  skip if running
+
+  has_own_colors = not Idea.all.any(it => it.study().colors() == @study.colors())
+  if has_own_colors {
+    question = "Start from {idea.title}?"
+    detail = "The colors that you've chosen will be replaced."
+    if not await dialog.confirm(question, detail: detail, accept: "Replace my colors") { return }
+  }
+
+  @store.set(idea.study())
 }
 
 pub view Studio() {
@@ -41,9 +57,21 @@ pub view Studio() {
     <Easel/>
     <section class="prose rest">
       <div class="paints">
-        <PaintPicker name="Both patches" color={edit @paint}/>
-        <PaintPicker name="Company 1" color={edit @study.first}/>
-        <PaintPicker name="Company 2" color={edit @study.second}/>
+        <PaintPicker
+          name="Both patches"
+          color={@study.paint}
+          on.pick={@store.change(it => it.paint = value)}
+        />
+        <PaintPicker
+          name="Company 1"
+          color={@study.first}
+          on.pick={@store.change(it => it.first = value)}
+        />
+        <PaintPicker
+          name="Company 2"
+          color={@study.second}
+          on.pick={@store.change(it => it.second = value)}
+        />
       </div>
       <p class="aside">"Or start from one of these."</p>
       <div class="ideas">
@@ -60,35 +88,46 @@ view Easel() {
     <div>
       <BridgeHandle layout={@study.layout} reach={@reach} on.pull={@reach = value}>
         <Picture
-          scene={@study}
-          is_swapped={@is_swapped}
-          left={@paint}
-          right={@paint}
+          scene={@study.scene()}
+          is_swapped={@study.is_swapped}
+          left={@study.paint}
+          right={@study.paint}
           reach={@reach}
         />
       </BridgeHandle>
-      <PatchLabels layout={@study.layout} paints={(@paint, @paint)} right_name="The same paint"/>
+      <PatchLabels
+        layout={@study.layout}
+        paints={(@study.paint, @study.paint)}
+        right_name="The same paint"
+      />
     </div>
     <div class="controls">
       <div class="segmented">
         for layout in Layout.all {
-          <button aria-pressed={layout == @study.layout} on.click={@study.layout = layout}>
+          <button
+            aria-pressed={layout == @study.layout}
+            on.click={@store.change(it => it.layout = layout)}
+          >
             {layout.title}
           </button>
         }
       </div>
-      <button on.click={@is_swapped = not @is_swapped}>"Swap sides"</button>
+      <button on.click={@store.change(it => it.is_swapped = not it.is_swapped)}>
+        "Swap sides"
+      </button>
     </div>
   </div>
 }
 
-view PaintPicker(name: Str, edit color: Color) {
-  <label><input type="color" value={edit @color}/>{name}</label>
+view PaintPicker(name: Str, color: Color, on.pick: Color) {
+  <label><input type="color" value={color} on.input={on.pick(value)}/>{name}</label>
 }
 
 view IdeaButton(idea: Idea) {
+  sample = idea.study()
+
   <button class="plain" aria-label={idea.title} on.click={start_from(idea)}>
-    <Picture scene={idea.scene()} left={hex(idea.patch)} right={hex(idea.patch)}/>
+    <Picture scene={sample.scene()} left={sample.paint} right={sample.paint}/>
     {idea.title}
   </button>
 }
