@@ -22,9 +22,14 @@ test "a lone effect isn't called the furthest" {
       + "“Shadow” your bias was no larger than your scatter, so nothing is claimed there."
 }
 
-test "a reversed effect is ranked by its size, and a tie goes to the earlier plate" {
-  measured = [biased(:light_and_dark, 5), biased(:warm_and_cool, -9), biased(:shadow, 9)]
+test "a reversed effect is ranked by its size" {
+  measured = [biased(:light_and_dark, 5), biased(:warm_and_cool, -9), biased(:shadow, 8)]
   expect summary(measured) == "The hues moved you furthest: 9.0 steps, against a scatter of 2.0."
+}
+
+test "a tie names the earlier plate, and doesn't call it the furthest" {
+  measured = [biased(:light_and_dark, 5), biased(:warm_and_cool, -9), biased(:shadow, 9)]
+  expect summary(measured) == "The hues moved you 9.0 steps, against a scatter of 2.0."
 }
 
 expect summary([])
