@@ -48,10 +48,10 @@ pub fn summary(measured: [Measurement]) -> Text {
   claim if fooled.is_empty() and not others.is_empty() { result == nothing_claimed(others) }
   claim if not fooled.is_empty() {
     any named in fooled {
-      opening = moved_you(named, fooled.size > 1)
-      (every it in fooled {
-        it.tally.pulls().sum().abs() <= named.tally.pulls().sum().abs()
-      })
+      size = named.tally.pulls().sum().abs()
+      as_large = fooled.count(it => it.tally.pulls().sum().abs() >= size)
+      opening = moved_you(named, fooled.size > 1 and as_large == 1)
+      (every it in fooled { it.tally.pulls().sum().abs() <= size })
         and if others.is_empty() {
           result == opening
         } else {
