@@ -46,17 +46,11 @@ pub fn summary(measured: [Measurement]) -> Text {
   spec fooled = measured.filter(it => it.tally.verdict() != :no_claim)
   spec others = measured.filter(it => it.tally.verdict() == :no_claim)
   claim if fooled.is_empty() and not others.is_empty() { result == nothing_claimed(others) }
-  claim if not fooled.is_empty() {
-    any named in fooled {
-      size = named.tally.pulls().sum().abs()
-      as_large = fooled.count(it => it.tally.pulls().sum().abs() >= size)
-      opening = moved_you(named, fooled.size > 1 and as_large == 1)
-      (every it in fooled { it.tally.pulls().sum().abs() <= size })
-        and if others.is_empty() {
-          result == opening
-        } else {
-          result == "{opening} {nothing_claimed(others)}"
-        }
+  claim if largest_effect(fooled) is some(opening) {
+    if others.is_empty() {
+      result == opening
+    } else {
+      result == "{opening} {nothing_claimed(others)}"
     }
   }
 
@@ -66,20 +60,35 @@ pub fn summary(measured: [Measurement]) -> Text {
 
   var sentences = List<Text>()
   effects = measured.filter(it => it.is_effect())
-  if effects.max_by(it => it.tally.pulls().sum().abs()) is some(largest) {
-    sentences.push(moved_you(largest, effects.size > 1))
-  }
-
+  if largest_effect(effects) is some(opening) { sentences.push(opening) }
   unclaimed = measured.filter(it => not it.is_effect())
   if not unclaimed.is_empty() { sentences.push(nothing_claimed(unclaimed)) }
   sentences.join(" ")
 }
 
-fn moved_you(largest: Measurement, has_rivals: Bool) -> Text {
+fn largest_effect(effects: [Measurement]) -> Text? {
+  proved require every it in effects { it.tally.verdict() != :no_claim }
+  claim (result is none) == effects.is_empty()
+  claim if result is some(sentence) {
+    any named in effects {
+      size = named.tally.pulls().sum().abs()
+      as_large = effects.count(it => it.tally.pulls().sum().abs() >= size)
+      (every it in effects { it.tally.pulls().sum().abs() <= size })
+        and sentence == moved_you(named, effects.size > 1 and as_large == 1)
+    }
+  }
+
+  largest = try effects.max_by(it => it.tally.pulls().sum().abs())
+  total = largest.tally.pulls().sum().abs()
+  leaders = effects.count(it => it.tally.pulls().sum().abs() >= total)
+  moved_you(largest, effects.size > 1 and leaders == 1)
+}
+
+fn moved_you(largest: Measurement, is_furthest: Bool) -> Text {
   proved require largest.tally.verdict() != :no_claim
 
   shown = figures(largest.tally)
-  furthest = if has_rivals { " furthest:" } else { "" }
+  furthest = if is_furthest { " furthest:" } else { "" }
   "{essays.terms(largest.plate).culprit} moved you{furthest} {shown.bias} steps, against a scatter of {shown.scatter}."
 }
 
