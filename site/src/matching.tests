@@ -38,6 +38,18 @@ test "the surroundings change sides after each match" {
   expect tab.attribute(css(".floor"), "transform") == "translate(960 0) scale(-1 1)"
 }
 
+test "the reader's patch first appears well under the answer twice, and then well over it" {
+  tab = open_tab("/")
+  for plate in Plate.all {
+    open_screen(tab, plate.title)
+    for index in 0..plate.match_count {
+      gap = level_of(tab, plate, ".right-patch") - level_of(tab, plate, ".left-patch")
+      expect if index < 2 { gap <= -10 } else { gap >= 10 }
+      submit_misses(tab, plate, [1])
+    }
+  }
+}
+
 test "nothing on the page tells a right setting from a wrong one" {
   tab = open_tab("/")
   for plate in Plate.all {

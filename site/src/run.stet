@@ -67,6 +67,12 @@ pub fn Run.is_complete(self) -> Bool { @submitted.size == @plate.match_count }
 pub fn Run.question(self) -> Question? {
   claim (result is none) == @is_complete()
 
+  // The slider is the one that was dealt, which was kept off the answer.
+  claim if result is some(asked) {
+    dealt = @trials[@submitted.size]
+    asked.index == @submitted.size and asked.lowest == dealt.lowest and asked.start == dealt.start
+  }
+
   trial = try @trials.get(@submitted.size)
   Question { index: @submitted.size, lowest: trial.lowest, start: trial.start }
 }
