@@ -9,7 +9,7 @@ import ./run { Notch, Run }
 // While no notebook can be read, one is dealt from a seed that tabs and reloads share. Saving that
 // deal instead would replace text that may be another version's results.
 var unused_seed = new_seed()
-live shared_seed = storage.slot("seed", @unused_seed)
+live shared_seed = storage.slot("seed", @unused_seed, shows_notice: false)
 live store = storage.slot("notebook", Notebook(@shared_seed.value))
 
 pub live notebook = @store.value

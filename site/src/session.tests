@@ -128,7 +128,7 @@ test "tabs agree on a reference, and only losing the notebook changes it" (
     if event == :submit and not tab.is_visible("Your patch") { continue }
     earlier = [tab, other].map(it => fill(it, ".left-patch"))
     match event {
-      :submit => submit_misses(tab, :stripes, [4])
+      :submit => for button in ["lighter", "They look the same"] { tab.click(button) }
       :reload => {
         tab.reload()
         open_screen(tab, "Stripes")
@@ -161,6 +161,16 @@ test "a browser that can't save still measures" {
   tab.set_storage_full(true)
   measure(tab, :shadow, [4, -4, 6, -6])
   expect tab.texts(css("h2")) == ["The shadow moved you 5.0 steps."]
+}
+
+test "a failed save is reported when the reader has something to lose, and not before" {
+  tab = open_tab("/")
+  submit_misses(tab, :shadow, [4])
+  tab.set_storage_full(true)
+  tab.reload()
+  expect not tab.has_text(css("body"), "couldn't be saved")
+  submit_misses(tab, :shadow, [4])
+  expect tab.has_text(css("body"), "couldn't be saved")
 }
 
 // What a reader could remember of a plate: its reference, and where each slider had the answer.
