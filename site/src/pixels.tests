@@ -2,7 +2,9 @@
 // After a failure, the last pictures that the test took are in tmp/screenshots.
 import test_tabs { BoundingBox, BrowserTab, browser_only, css, open_tab }
 import ./plate { Plate }
-import ./reader { adjust, fill, finish_every_plate, open_screen }
+import ./reader {
+  adjust, fill, finish_every_plate, open_screen, open_with_reference, submit_misses,
+}
 
 pub port Screenshots {
   // Each color, such as "#0a141e", that's in one of the boxes `inside` and none of those `outside`.
@@ -122,4 +124,13 @@ test "a pointer, dark mode, a phone and print styles leave the paint alone" {
   expect_true_paint(tab, "device", reference)
   tab.set_printing(true)
   expect_true_paint(tab, "device", reference)
+}
+
+test "the knob leaves the reference's bars their color" {
+  browser_only()
+  tab = open_with_reference(46)
+  tab.resize(1280, 800)
+  submit_misses(tab, :stripes, List.filled(Plate.stripes.match_count, 9))
+  tab.screenshot("bars")
+  expect Screenshots.colors("bars", body_of(tab, ".left-patch"), []) == ["#287a65"]
 }
