@@ -53,9 +53,12 @@ function covers(boxes, column, row) {
 function colors(name, inside, outside) {
   const shot = load(name);
   const found = new Set();
-  for (let y = 0; y < shot.height; y++) {
-    for (let x = 0; x < shot.width; x++) {
-      if (covers(inside, x, y) && !covers(outside, x, y)) found.add(shot.at(x, y));
+  for (const box of inside) {
+    const bottom = Math.min(shot.height, box.y + box.height);
+    for (let y = Math.max(0, Math.floor(box.y)); y < bottom; y++) {
+      for (let x = 0; x < shot.width; x++) {
+        if (covers([box], x, y) && !covers(outside, x, y)) found.add(shot.at(x, y));
+      }
     }
   }
 

@@ -5,6 +5,7 @@ import ./plate { Plate }
 import ./reader {
   adjust, fill, finish_every_plate, open_screen, open_with_reference, submit_misses,
 }
+import ./scene { Layout }
 
 pub port Screenshots {
   // Each color, such as "#0a141e", that's in one of the boxes `inside` and none of those `outside`.
@@ -30,10 +31,32 @@ pub fn grown(box: BoundingBox, across: F64, down: F64) -> BoundingBox {
   }
 }
 
-// A patch without its edges, which are smoothed into their surroundings. A tile's sides slant.
+// A patch without its outermost pixels, which are smoothed into their surroundings.
 fn body_of(tab: BrowserTab, patch: Str) -> List<BoundingBox> {
+  if tab.count(css("{patch} polygon")) == 1 { return rows_of_tile(tab, "{patch} polygon") }
   boxes(tab, "{patch} rect").map(box => grown(box, -1.0, -1.0))
-    + boxes(tab, "{patch} polygon").map(box => grown(box, -0.2 * box.width, -1.5))
+}
+
+// A tile's sides slant, so each row of its pixels needs a box of its own.
+fn rows_of_tile(tab: BrowserTab, tile: Str) -> List<BoundingBox> {
+  box = tab.bounding_box(css(tile))
+  points = tab.attribute(css(tile), "points") else panic("a tile has points")
+  numbers = points.replace(",", " ").words().list().filter_map(it => it.to_float())
+  [far_left, far, far_right, _, near_right, near, near_left, _] =
+    numbers else panic("a tile has four corners")
+  zoom = box.height / (near - far)
+  rows = box.height.floor().to_int() else panic("a tile has a height")
+  List.filled_by(rows - 2, row => {
+    down = (F64(row) + 1.5) / box.height
+    left = far_left + down * (near_left - far_left)
+    right = far_right + down * (near_right - far_right)
+    BoundingBox {
+      x: box.x + zoom * (left - min(far_left, near_left)) + 1.0,
+      y: box.y + F64(row) + 1.0,
+      width: zoom * (right - left) - 2.0,
+      height: 1.0,
+    }
+  })
 }
 
 pub fn paint(tab: BrowserTab, selector: Str) -> Text { fill(tab, selector)[..7] }
@@ -43,17 +66,17 @@ pub fn expect_true_paint(tab: BrowserTab, shot: Str, reference: Text, frame: Str
   tab.screenshot(shot)
   (left, right) = ("{frame} .left-patch", "{frame} .right-patch")
   bridge = boxes(tab, "{frame} .bridge")
-  on_top = boxes(tab, "{frame} .letter").map(box => grown(box, 2.0, 2.0))
-    + boxes(tab, "{frame} .knob").map(box => grown(box, 12.0, 16.0))
+  landing = boxes(tab, "{frame} .landing").map(box => grown(box, -1.0, -1.0))
+  letters = boxes(tab, "{frame} .letter").map(box => grown(box, 2.0, 2.0))
 
-  expect Screenshots.colors(shot, body_of(tab, left), on_top) == [reference]
+  expect Screenshots.colors(shot, body_of(tab, left), letters) == [reference]
   expect Screenshots.colors(
     shot,
-    body_of(tab, right),
-    on_top + bridge.map(box => grown(box, 1.0, 1.0)),
+    body_of(tab, right) + landing,
+    letters + bridge.map(box => grown(box, 1.0, 1.0)),
   ) == [paint(tab, right)]
   for box in bridge {
-    expect Screenshots.colors(shot, [grown(box, -1.0, -1.0)], on_top) == [reference]
+    expect Screenshots.colors(shot, [grown(box, -1.0, -1.0)], []) == [reference]
   }
 }
 
@@ -133,4 +156,40 @@ test "the knob leaves the reference's bars their color" {
   submit_misses(tab, :stripes, List.filled(Plate.stripes.match_count, 9))
   tab.screenshot("bars")
   expect Screenshots.colors("bars", body_of(tab, ".left-patch"), []) == ["#287a65"]
+}
+
+// A key moves the knob first, so that it has its focus ring.
+fn expect_knob_clear(tab: BrowserTab, reaches: [Int], reference: Text) {
+  tab.press_in("Bridge", "home")
+  for reach in reaches {
+    tab.type("Bridge", "{reach}")
+    expect tab.count(css("#bridge:focus-visible + .knob")) == 1
+    expect_true_paint(tab, "knob", reference)
+  }
+}
+
+test "a focused knob keeps off the bars and the bridge, on a laptop and a phone" {
+  browser_only()
+  set_time_limit(120s)
+  tab = open_with_reference(46)
+  tab.resize(each(1280, 390), 800)
+  submit_misses(tab, :stripes, List.filled(Plate.stripes.match_count, 9))
+  expect_knob_clear(tab, [0, 50, 100], "#287a65")
+}
+
+test "the knob touches no paint, whatever the layout, the window and the reach" {
+  browser_only()
+  set_time_limit(240s)
+  tab = open_tab("/")
+  open_screen(tab, "Studio")
+
+  // The faintest shadow shows on a paint this pale, and so does the knob's white.
+  tab.type("Both patches", "#fffff0")
+  for (width, height) in [(1280, 800), (390, 800), (320, 800), (740, 320), (1920, 1080)] {
+    tab.resize(width, height)
+    for layout in Layout.all {
+      tab.click(layout.title)
+      expect_knob_clear(tab, [0, 10, 50, 90, 100], "#fffff0")
+    }
+  }
 }
