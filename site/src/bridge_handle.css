@@ -1,8 +1,11 @@
-.stage { position: relative; container-type: inline-size; }
+/* On a phone the knob can hang over the labels below, which mustn't take a press on it. */
+.stage { position: relative; z-index: 1; container-type: inline-size; }
 
 .span {
+  /* The knob hangs far enough below the patches that its point, ring and shadow stay off them. */
+  --knob-top: calc(var(--to-patch-bottom) + 0.4rem + 10px);
   --grip-width: max(14cqw, 5rem);
-  --grip-height: calc(15cqw + 3rem);
+  --grip-height: calc(7cqw + var(--knob-top) + 2.75rem);
   position: absolute;
 }
 
@@ -36,7 +39,7 @@
 
 .knob {
   position: absolute;
-  top: calc(6.5cqw + 0.6rem);
+  top: var(--knob-top);
   translate: -50% 0;
   display: flex;
   align-items: center;

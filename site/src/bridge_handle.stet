@@ -11,6 +11,7 @@ pub view BridgeHandle(layout: Layout, reach: Int, on.pull: Int, children: view()
       style.left="{100.0 * (middle - layout.spread) / width}%"
       style.width="{200.0 * layout.spread / width}%"
       style.top="{100.0 * layout.patch_y / height}%"
+      style.--to-patch-bottom="{100.0 * (layout.patch_bottom - layout.patch_y) / width}cqw"
     >
       <input
         type="range"

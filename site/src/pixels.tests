@@ -37,7 +37,8 @@ fn body_of(tab: BrowserTab, patch: Str) -> List<BoundingBox> {
   boxes(tab, "{patch} rect").map(box => grown(box, -1.0, -1.0))
 }
 
-// A tile's sides slant, so each row of its pixels needs a box of its own.
+// A tile's sides slant, so each row of its pixels needs a box of its own. The picture is snapped to
+// whole pixels, which can put a side half a pixel from where it's said to be.
 fn rows_of_tile(tab: BrowserTab, tile: Str) -> List<BoundingBox> {
   box = tab.bounding_box(css(tile))
   points = tab.attribute(css(tile), "points") else panic("a tile has points")
@@ -51,9 +52,9 @@ fn rows_of_tile(tab: BrowserTab, tile: Str) -> List<BoundingBox> {
     left = far_left + down * (near_left - far_left)
     right = far_right + down * (near_right - far_right)
     BoundingBox {
-      x: box.x + zoom * (left - min(far_left, near_left)) + 1.0,
+      x: box.x + zoom * (left - min(far_left, near_left)) + 1.5,
       y: box.y + F64(row) + 1.0,
-      width: zoom * (right - left) - 2.0,
+      width: zoom * (right - left) - 3.0,
       height: 1.0,
     }
   })

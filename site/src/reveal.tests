@@ -111,6 +111,22 @@ test "a mouse drags the bridge from the center of one patch to the center of the
   }
 }
 
+test "the knob drags the bridge too, even by its lowest edge" {
+  set_time_limit(120s)
+  tab = open_tab("/")
+  tab.resize(each(1280, 390), 800)
+  for plate in [Plate.first_look, :stripes, :shadow] {
+    submit_misses(tab, plate, List.filled(plate.match_count, 5))
+    (bench, knob) = (tab.bounding_box(css(".bench")), tab.bounding_box(css(".knob")))
+    y = knob.y + knob.height - bench.y
+    tab.point_at(css(".bench"), knob.x + knob.width / 2.0 - bench.x, y)
+    tab.pointer_down()
+    tab.point_at(css(".bench"), 0.9 * bench.width, y)
+    tab.pointer_up()
+    expect tab.value("Bridge") == "100"
+  }
+}
+
 test "a finger that's interrupted halfway reveals nothing, and can go on" {
   tab = open_tab("/")
   tab.resize(390, 800)

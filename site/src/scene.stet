@@ -7,12 +7,13 @@ pub const height = 560.0
 pub const middle = width / 2.0
 
 // The centers of the patches are at the height `patch_y`, and `spread` to each side of the middle.
-// A bridge first touches the right patch when it has come `joining_reach` percent of the way.
-pub table Layout | title: Str | patch_y: F64 | spread: F64 | bridge_height: F64
+// The lower of them ends at `patch_bottom`. A bridge first touches the right patch when it has come
+// `joining_reach` percent of the way.
+pub table Layout | title: Str | patch_y: F64 | patch_bottom: F64 | spread: F64 | bridge_height: F64
     | joining_reach: Int {
-  grounds | "On grounds" | 280.0 | 240.0 | 64.0 | 88
-  stripes | "In stripes" | 280.0 | 240.0 | 84.0 | 80
-  floor   | "In shadow"  | 387.0 | 196.0 | 44.0 | 83
+  grounds | "On grounds" | 280.0 | 340.0 | 240.0 | 64.0 | 88
+  stripes | "In stripes" | 280.0 | 392.0 | 240.0 | 84.0 | 80
+  floor   | "In shadow"  | 387.0 | 425.0 | 196.0 | 44.0 | 83
 }
 
 // Unless they're swapped, the left patch has the `first` color beside it and the right patch has
