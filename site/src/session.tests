@@ -92,6 +92,23 @@ test "opening the page doesn't replace saved text that it can't read" {
   expect tab.is_visible("Your patch") and tab.stored(:local, "notebook") == "from another version"
 }
 
+const unread = "Your saved results couldn't be read."
+
+test "a reader is told that her results can't be read, until her next match" {
+  tab = open_tab("/")
+  expect not tab.is_visible(unread)
+  measure(tab, :first_look, [8])
+  tab.store(:local, "notebook", "garbled")
+  tab.reload()
+  expect tab.is_visible("Can you make two colors match?") and tab.is_visible(unread)
+  open_screen(tab, "Your results")
+  expect tab.is_visible(unread)
+  submit_misses(tab, :first_look, [3])
+  expect not tab.is_visible(unread)
+  tab.reload()
+  expect not tab.is_visible(unread) and tab.stored(:local, "notebook.unread") == "garbled"
+}
+
 test "two tabs have the same references when what's saved can't be read" {
   for plate in Plate.all[1..] {
     one = open_tab("/", browser: plate.name)
