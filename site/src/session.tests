@@ -1,5 +1,6 @@
 import test_tabs { BrowserTab, css, open_tab }
 import ./reader { adjust, fill, level_of, measure, open_screen, open_with_reference, submit_misses }
+import ./screen { screens }
 
 with test_tabs
 
@@ -107,6 +108,68 @@ test "a reader is told that her results can't be read, until her next match" {
   expect not tab.is_visible(unread)
   tab.reload()
   expect not tab.is_visible(unread) and tab.stored(:local, "notebook.unread") == "garbled"
+}
+
+// Some of these leave text that can still be read, such as a notebook with a space before it.
+type Damage = cut(at: u8) | insert(at: u8, added: Text) | replace(Text)
+
+fn damage_saved(tab: BrowserTab, key: Str, damage: Damage) -> Text {
+  saved = tab.stored(:local, key) else panic("nothing was saved")
+  damaged: Text = match damage {
+    :cut(at) => saved.first_bytes(at)
+    :insert(at, added) => "{saved.first_bytes(at)}{added}{saved[saved.first_bytes(at).size..]}"
+    :replace(other) => other
+  }
+
+  tab.store(:local, key, damaged)
+  tab.reload()
+  damaged
+}
+
+test "whatever befalls a saved notebook, its results are there or every screen says why not" (
+  damage: Damage,
+  starts_over: Bool,
+  can_save: Bool,
+) {
+  set_time_limit(120s)
+  tab = open_tab("/")
+  measure(tab, :first_look, [8])
+  damaged = damage_saved(tab, "notebook", damage)
+  is_lost = tab.count(css(".emblem svg")) == 0
+  tab.reload()
+  for screen in screens {
+    open_screen(tab, screen.title())
+    expect tab.is_visible(unread) == is_lost
+  }
+
+  tab.set_storage_full(not can_save)
+  if starts_over {
+    open_screen(tab, "Your results")
+    for button in ["Start over", "Erase everything"] { tab.click(button) }
+  } else {
+    submit_misses(tab, :shadow, [4])
+  }
+
+  expect not tab.is_visible(unread)
+  tab.reload()
+  expect tab.is_visible(unread) == (is_lost and not can_save)
+  kept_under = if can_save { "notebook.unread" } else { "notebook" }
+  if is_lost { expect tab.stored(:local, kept_under) == damaged }
+}
+
+test "whatever befalls a saved study, it's there or the studio says why not" (damage: Damage) {
+  set_time_limit(120s)
+  tab = open_tab("/")
+  open_screen(tab, "Studio")
+  first_paint = tab.value("Both patches")
+  tab.type("Both patches", "#0a141e")
+  _ = damage_saved(tab, "study", damage)
+  open_screen(tab, "Studio")
+  notice = "Your saved study couldn't be read."
+  expect tab.is_visible(notice) == (tab.value("Both patches") == first_paint)
+  expect not tab.is_visible(unread)
+  tab.click("Swap sides")
+  expect not tab.is_visible(notice)
 }
 
 test "two tabs have the same references when what's saved can't be read" {
