@@ -118,6 +118,7 @@ main:focus-visible { outline: none; }
 }
 
 .aside { font: 0.875rem/1.5 var(--font-sans); color: var(--muted-foreground); }
+.unread { margin: 0 0 1rem; }
 
 /* Controls */
 

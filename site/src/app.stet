@@ -30,6 +30,9 @@ view Page() {
       </tabs.Tabs>
     </header>
     <main id="screen" tabindex="-1">
+      if session.is_unreadable {
+        <p class="alert unread" role="alert">"Your saved results couldn't be read."</p>
+      }
       <tabs.Panel id="screens">
         match screen.current {
           :plate(plate) => <PlateScreen key={plate.name} plate={plate}/>

@@ -14,6 +14,9 @@ live store = storage.slot("notebook", Notebook(@shared_seed.value))
 
 pub live notebook = @store.value
 
+// Her next match or "Start over" ends this, even in a browser that can't save it.
+pub live is_unreadable = @store.is_unreadable and @store.found is none
+
 task keep_a_seed_ready {
   restart on @store.found is none, @shared_seed.found is none
 

@@ -157,6 +157,24 @@ test "whatever befalls a saved notebook, its results are there or every screen s
   if is_lost { expect tab.stored(:local, kept_under) == damaged }
 }
 
+test "a tab that still has the results doesn't say that they're lost" {
+  tab = open_tab("/")
+  measure(tab, :first_look, [8])
+  tab.store(:local, "notebook", "garbled")
+  expect tab.is_visible("Yours is 8 steps lighter.") and not tab.is_visible(unread)
+}
+
+test "a match ends the notice in every tab, or in its own if it can't be saved" {
+  can_save = each(true, false)
+  one = open_tab("/")
+  one.store(:local, "notebook", "garbled")
+  other = open_tab("/")
+  expect one.is_visible(unread) and other.is_visible(unread)
+  one.set_storage_full(not can_save)
+  submit_misses(one, :shadow, [4])
+  expect not one.is_visible(unread) and other.is_visible(unread) == not can_save
+}
+
 test "whatever befalls a saved study, it's there or the studio says why not" (damage: Damage) {
   set_time_limit(120s)
   tab = open_tab("/")

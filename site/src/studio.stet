@@ -46,6 +46,9 @@ action start_from(idea: Idea) {
 }
 
 pub view Studio() {
+  if @store.is_unreadable and @store.found is none {
+    <p class="alert unread" role="alert">"Your saved study couldn't be read."</p>
+  }
   <div class="spread">
     <section class="prose lead">
       <h2>"Make one color look like two."</h2>
