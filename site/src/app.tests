@@ -51,7 +51,7 @@ test "in a window of any shape, the whole picture fits with its slider and its b
 test "the page stands up to random use" {
   set_time_limit(120s)
   tab = open_tab("/")
-  measure(tab, :stripes, [9, -4, 12, -7])
+  measure(tab, :stripes, [9, -4, 12, -7, 10, -5])
   tab.run_random_steps(80)
   expect tab.count(css("h1")) == 1
 }

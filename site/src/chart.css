@@ -1,5 +1,5 @@
 .chart { --bias: #c2431f; --band: #d2d2d0; margin: 0; font: 0.8125rem/1.4 var(--font-sans); }
-svg { display: block; width: 100%; height: 68px; overflow: visible; }
+svg { display: block; width: 100%; height: 88px; overflow: visible; }
 
 .band { fill: var(--band); }
 .axis { stroke: #777; }

@@ -7,7 +7,7 @@ import ./tally { Tally }
 pub fn extent_of(tallies: [Tally]) -> Int {
   var extent = 10
   for tally in tallies {
-    while tally.scatter() >= F64(extent) or tally.pulls().any(pull => pull.abs() >= extent) {
+    while tally.scatter() >= F64(extent) or tally.pulls.any(pull => pull.abs() >= extent) {
       extent += 10
     }
   }
@@ -27,17 +27,17 @@ pub view Chart(tally: Tally, extent: Int) {
   <figure class="chart">
     <svg
       role="img"
-      aria-label="Four matches, with a bias of {shown.bias} steps and a scatter of {shown.scatter}"
+      aria-label="Six matches, with a bias of {shown.bias} steps and a scatter of {shown.scatter}"
     >
       <rect
         class="band"
         x="{band_edge}%"
         width="{(100.0 - 2.0 * band_edge).round_to(1)}%"
-        height="64"
+        height="84"
       />
-      <line class="axis" x1="0" x2="100%" y1="64" y2="64"/>
-      <line class="axis" x1="50%" x2="50%" y1="0" y2="68"/>
-      for index, pull in tally.pulls() key index {
+      <line class="axis" x1="0" x2="100%" y1="84" y2="84"/>
+      <line class="axis" x1="50%" x2="50%" y1="0" y2="88"/>
+      for index, pull in tally.pulls key index {
         <circle
           class="dot"
           class.swapped={is_swapped(index)}
@@ -46,7 +46,7 @@ pub view Chart(tally: Tally, extent: Int) {
           r="4"
         />
       }
-      <line class="bias" x1="50%" x2="{bias_end}%" y1="53" y2="53"/>
+      <line class="bias" x1="50%" x2="{bias_end}%" y1="73" y2="73"/>
     </svg>
     <div class="ticks" aria-hidden="true">
       <span>"{extent} the other way"</span><span>"true"</span><span>"the usual way {extent}"</span>

@@ -11,8 +11,8 @@ pub table headline(plate: Plate) -> Str {
 }
 
 pub table invitation(plate: Plate) -> Str {
-  :first_look     => "Every design student is told that color is relative. Few ever measure it. In about five minutes, you can find out how relative it is for your own eyes."
-  :light_and_dark => "One match can't tell you. So from here on you make each match four times, and the surroundings change sides in between. The answer stays sealed until all four are in."
+  :first_look     => "Every design student is told that color is relative. Few ever measure it. In about seven minutes, you can find out how relative it is for your own eyes."
+  :light_and_dark => "One match can't tell you. So from here on you make each match six times, and the surroundings change sides in between. The answer stays sealed until all six are in."
   :warm_and_cool  => "This slider moves your patch between blue and yellow. The two may never look quite alike, so settle for the nearest that you can get."
   :stripes        => "There are no separate grounds here. Both sets of green bars lie in the very same field of stripes."
   :shadow         => "A column throws a shadow across a tiled floor. Or so it seems: the shadow is paint, like everything else in the picture."

@@ -3,7 +3,7 @@ import ./essays
 import ./plate { Plate }
 import ./run { Match }
 import ./scale { Scale }
-import ./tally { Tally, scatter_is_mostly_lean }
+import ./tally { Tally, mean_exceeds_scatter }
 
 pub data Finding { headline: Text, account: Text, conclusion: Text, caveat: Text? = none }
 
@@ -15,7 +15,7 @@ pub fn Finding.of(plate: Plate, matches: [Match]) -> Finding {
   }
 
   claim if Tally.of(matches) is some(found) and found.verdict() != :no_claim {
-    is_usual = found.pulls().sum() > 0
+    is_usual = found.pulls.sum() > 0
     words = essays.terms(plate)
     ending = if is_usual { "." } else { ", the unusual way." }
     direction = if is_usual { plate.scale.more } else { plate.scale.less }
@@ -25,7 +25,7 @@ pub fn Finding.of(plate: Plate, matches: [Match]) -> Finding {
       )
   }
 
-  claim if matches.size != 4 {
+  claim if matches.size != 6 {
     result.headline == "Yours is {miss_text(plate.scale, matches[0])}."
       and result.conclusion
         == "One match can't tell a steady bias from luck, so it shows nothing about your eye yet. The next plate can."
@@ -46,27 +46,24 @@ pub fn Finding.of(plate: Plate, matches: [Match]) -> Finding {
 // All that may be concluded for a reader with no effect: the reason that fits her matches, a
 // denial, and not a word more.
 spec fn claims_nothing(plate: Plate, tally: Tally, conclusion: Str) -> Bool {
-  denial =
-    "This plate looks for {essays.terms(plate).effect}, and these four matches don't show it."
-  if tally.pulls() == [0, 0, 0, 0] {
+  denial = "This plate looks for {essays.terms(plate).effect}, and these six matches don't show it."
+  misses = tally.misses()
+  if misses == [0, 0, 0, 0, 0, 0] {
     return conclusion == "You have no bias and no scatter. {denial}"
   }
 
-  if not scatter_is_mostly_lean(tally) {
+  if not mean_exceeds_scatter(misses.sum(), misses) {
     return conclusion
       == "Your bias is no larger than your scatter, so it could be just shaky matching. {denial}"
   }
 
-  // The second and fourth pulls are misses that have been negated.
-  (a, b, c, d) = (tally.first, tally.second, tally.third, tally.fourth)
-  way = if a + c > b + d { plate.scale.more } else { plate.scale.less }
+  way = if misses.sum() > 0 { plate.scale.more } else { plate.scale.less }
   habit = "as a habit or an unevenly lit screen would make you. {denial}"
-  if (a > 0 and b < 0 and c > 0 and d < 0) or (a < 0 and b > 0 and c < 0 and d > 0) {
+  if (every miss in misses { miss > 0 }) or (every miss in misses { miss < 0 }) {
     return conclusion == "You went {way} whichever way round the picture was, {habit}"
   }
 
-  conclusion
-    == "Your bias is no larger than your scatter. Most of that scatter is because you leaned {way} overall, {habit}"
+  conclusion == "Your bias is no larger than your scatter. You leaned {way} overall, {habit}"
 }
 
 fn caveat(matches: [Match]) -> Text? {
@@ -105,8 +102,13 @@ fn account(plate: Plate, matches: [Match]) -> Text {
   terms = essays.terms(plate)
   usual = matches.filter(it => not it.is_swapped).map(it => miss_text(plate.scale, it))
   swapped = matches.filter(it => it.is_swapped).map(it => miss_text(plate.scale, it))
-  "With the reference {terms.usual_place}, your matches were {usual.join(" and ")}. "
-    + "With it {terms.swapped_place}, they were {swapped.join(" and ")}."
+  "With the reference {terms.usual_place}, your matches were {in_a_list(usual)}. "
+    + "With it {terms.swapped_place}, they were {in_a_list(swapped)}."
+}
+
+pub fn in_a_list(names: [Text]) -> Text {
+  if names.size <= 2 { return names.join(" and ") }
+  "{names[..names.size - 1].join(", ")} and {names[names.size - 1]}"
 }
 
 fn usual_effect(plate: Plate) -> Text {
@@ -130,13 +132,13 @@ fn no_claim(plate: Plate, tally: Tally) -> Text {
   habit = "as a habit or an unevenly lit screen would make you."
   reason: Text = if misses.all(it => it == 0) {
     "You have no bias and no scatter."
-  } else if not tally.is_mostly_lean() {
+  } else if not tally.has_steady_lean() {
     "Your bias is no larger than your scatter, so it could be just shaky matching."
   } else if misses.all(it => it > 0) or misses.all(it => it < 0) {
     "You went {way} whichever way round the picture was, {habit}"
   } else {
-    "Your bias is no larger than your scatter. Most of that scatter is because you leaned {way} overall, {habit}"
+    "Your bias is no larger than your scatter. You leaned {way} overall, {habit}"
   }
 
-  "{reason} This plate looks for {essays.terms(plate).effect}, and these four matches don't show it."
+  "{reason} This plate looks for {essays.terms(plate).effect}, and these six matches don't show it."
 }

@@ -2,7 +2,7 @@ fn finding_for(plate: Plate, misses: [Int]) -> Finding {
   matches = List.filled_by(misses.size, i => Match {
     reference: 50,
     chosen: 50 + misses[i],
-    is_swapped: i == 1 or i == 3,
+    is_swapped: i is 1 | 3 | 5,
     is_at_end: false,
   })
 
@@ -15,16 +15,17 @@ expect finding_for(:first_look, [-1]).headline == "Yours is 1 step darker."
 expect finding_for(:first_look, [0]).account == "The bridge joins your patch without a seam."
 
 test "an effect is explained with the reader's own matches" {
-  found = finding_for(:warm_and_cool, [12, -8, 10, -14])
+  found = finding_for(:warm_and_cool, [12, -8, 10, -14, 11, -11])
   expect found.headline == "The hues moved you 11.0 steps."
   expect found.account
-    == "With the reference on blue, your matches were 12 steps yellower and "
-      + "10 steps yellower. With it on yellow, they were 8 steps bluer and 14 steps bluer."
+    == "With the reference on blue, your matches were 12 steps yellower, 10 steps yellower and "
+      + "11 steps yellower. With it on yellow, they were 8 steps bluer, 14 steps bluer and "
+      + "11 steps bluer."
   expect found.conclusion.starts_with("To you, the same paint looked yellower on blue. A ground")
 }
 
 test "a reversed effect isn't given the textbook's explanation" {
-  found = finding_for(:shadow, [-5, 5, -6, 4])
+  found = finding_for(:shadow, [-5, 5, -6, 4, -4, 6])
   expect found.headline == "The shadow moved you 5.0 steps, the unusual way."
   expect found.conclusion
     == "To you, the same paint looked darker in the shadow. That's the opposite of the checker "
@@ -33,18 +34,12 @@ test "a reversed effect isn't given the textbook's explanation" {
 
 test "each way of showing no effect gets its own reason" {
   for (misses, reason) in [
-    ([0, 0, 0, 0], "You have no bias and no scatter."),
-    ([-9, -7, -8, -9], "You went darker whichever way round"),
-    ([9, 7, 8, 9], "You went lighter whichever way round"),
-    (
-      [9, 0, 8, 0],
-      "Your bias is no larger than your scatter. Most of that scatter is because you leaned lighter",
-    ),
-    (
-      [0, -7, 0, -9],
-      "Your bias is no larger than your scatter. Most of that scatter is because you leaned darker",
-    ),
-    ([20, 6, -3, -9], "Your bias is no larger than your scatter"),
+    ([0, 0, 0, 0, 0, 0], "You have no bias and no scatter."),
+    ([-9, -7, -8, -9, -8, -8], "You went darker whichever way round"),
+    ([9, 7, 8, 9, 8, 8], "You went lighter whichever way round"),
+    ([9, 0, 8, 9, 7, 9], "Your bias is no larger than your scatter. You leaned lighter"),
+    ([0, -7, -9, -9, -9, -8], "Your bias is no larger than your scatter. You leaned darker"),
+    ([20, 6, -3, -9, 4, -6], "Your bias is no larger than your scatter, so it could be just shaky"),
   ] {
     found = finding_for(:stripes, misses)
     expect found.headline == "No effect to claim here." and found.conclusion.starts_with(reason)
@@ -52,12 +47,17 @@ test "each way of showing no effect gets its own reason" {
 }
 
 test "a reader whose repeats agree exactly isn't called shaky" {
-  found = finding_for(:shadow, [20, -1, 20, -1])
-  expect found.headline == "No effect to claim here." and not found.conclusion.contains("shaky")
+  for usual in [-20, -1, 0, 1, 20] {
+    for swapped in [-20, -1, 0, 1, 20] {
+      found = finding_for(:shadow, [usual, swapped, usual, swapped, usual, swapped])
+      expect not found.conclusion.contains("shaky")
+      expect (found.headline == "No effect to claim here.") == (usual == swapped)
+    }
+  }
 }
 
 test "one wild miss isn't called a habit" {
-  expect finding_for(:shadow, [1, 1, 40, 1]).conclusion.contains("shaky")
+  expect finding_for(:shadow, [1, 1, 40, 1, 1, 1]).conclusion.contains("shaky")
 }
 
 test "a finding of no effect tells of the matches, and adds nothing" {
@@ -67,23 +67,24 @@ test "a finding of no effect tells of the matches, and adds nothing" {
     (Plate.shadow, "in the shadow", "in the light", "the checker shadow illusion"),
   ] {
     // The bias and the scatter are both 2.
-    expect finding_for(plate, [3, -3, 3, 1]) == Finding {
+    expect finding_for(plate, [4, -4, 2, -2, 0, 0]) == Finding {
       headline: "No effect to claim here.",
-      account: "With the reference {usual}, your matches were 3 steps lighter and 3 steps lighter. "
-        + "With it {swapped}, they were 3 steps darker and 1 step lighter.",
+      account: "With the reference {usual}, your matches were 4 steps lighter, 2 steps lighter and "
+        + "exactly right. With it {swapped}, they were 4 steps darker, 2 steps darker and "
+        + "exactly right.",
       conclusion: "Your bias is no larger than your scatter, so it could be just shaky matching. "
-        + "This plate looks for {effect}, and these four matches don't show it.",
+        + "This plate looks for {effect}, and these six matches don't show it.",
     }
   }
 }
 
 test "a close call is shown to enough places" {
-  tally = Tally { first: 0, second: 1, third: 3, fourth: 3 }
-  expect figures(tally) == Figures { bias: "1.8", scatter: "1.5" }
-  close = Tally { first: 1, second: 1, third: 3, fourth: 8 }
-  expect figures(close) == Figures { bias: "3.25", scatter: "3.30" }
-  closer = Tally { first: -17, second: 48, third: 50, fourth: 59 }
-  expect figures(closer) == Figures { bias: "35.000", scatter: "34.995" }
+  tally = Tally { pulls: [-1, 6, -2, 1, -2, 4] }
+  expect figures(tally) == Figures { bias: "1.0", scatter: "1.8" }
+  close = Tally { pulls: [7, 5, 8, 8, 0, -1] }
+  expect figures(close) == Figures { bias: "4.50", scatter: "4.47" }
+  closer = Tally { pulls: [-19, 99, 67, 40, 79, 20] }
+  expect figures(closer) == Figures { bias: "47.6667", scatter: "47.6672" }
 }
 
 test "a reader who compares the two figures reaches the page's verdict" (tally: Tally) {

@@ -21,8 +21,9 @@ test "the reference keeps its paint through every adjustment and every swap" {
 test "the surroundings change sides after each match" {
   tab = open_tab("/")
   open_screen(tab, "Light and dark")
-  for index, ground in ["#101010ff", "#dededeff", "#101010ff", "#dededeff"] {
-    expect tab.texts(css("[role=status] strong")) == ["Match {index + 1} of 4."]
+  for index in 0..6 {
+    ground = if index is 1 | 3 | 5 { "#dededeff" } else { "#101010ff" }
+    expect tab.texts(css("[role=status] strong")) == ["Match {index + 1} of 6."]
     expect fill(tab, ".left-ground") == ground and fill(tab, ".right-ground") != ground
     submit_misses(tab, :light_and_dark, [1])
   }
@@ -38,13 +39,13 @@ test "the surroundings change sides after each match" {
   expect tab.attribute(css(".floor"), "transform") == "translate(960 0) scale(-1 1)"
 }
 
-test "the reader's patch first appears well under the answer twice, and then well over it" {
+test "the reader's patch first appears well under the answer twice, then over, then under" {
   tab = open_tab("/")
   for plate in Plate.all {
     open_screen(tab, plate.title)
     for index in 0..plate.match_count {
       gap = level_of(tab, plate, ".right-patch") - level_of(tab, plate, ".left-patch")
-      expect if index < 2 { gap <= -10 } else { gap >= 10 }
+      expect if index is 2 | 3 { gap >= 10 } else { gap <= -10 }
       submit_misses(tab, plate, [1])
     }
   }
@@ -122,11 +123,11 @@ test "a double click or a second Enter submits one match" {
   expect tab.is_disabled("They look the same")
   adjust(tab, :stripes, 3)
   tab.double_click("They look the same")
-  expect tab.is_visible("Match 2 of 4.")
+  expect tab.is_visible("Match 2 of 6.")
   adjust(tab, :stripes, 3)
   tab.press("enter")
   tab.press("enter")
-  expect tab.is_visible("Match 3 of 4.") and tab.is_focused("Your patch")
+  expect tab.is_visible("Match 3 of 6.") and tab.is_focused("Your patch")
 }
 
 test "a reader who comes back to where the slider started can submit that" {

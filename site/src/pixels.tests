@@ -88,7 +88,7 @@ test "a reference's pixels stay the same through every swap, fade and reload" {
   for plate in Plate.all {
     open_screen(tab, plate.title)
     reference = paint(tab, ".left-patch")
-    for miss in [0, -15, 15, -6][..plate.match_count] {
+    for miss in [0, -15, 15, -6, 21, -21][..plate.match_count] {
       expect_true_paint(tab, "plate", reference)
       adjust(tab, plate, miss)
       expect_true_paint(tab, "plate", reference)

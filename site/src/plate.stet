@@ -4,10 +4,10 @@ import ./scale { Scale }
 // The first look has a single match, so that the reader meets the bridge at once.
 pub table Plate  | title: Str       | scale: Scale    | match_count: Int {
   first_look     | "First look"     | :clay           | 1
-  light_and_dark | "Light and dark" | :gray           | 4
-  warm_and_cool  | "Warm and cool"  | :blue_to_yellow | 4
-  stripes        | "Stripes"        | :jade           | 4
-  shadow         | "Shadow"         | :gray           | 4
+  light_and_dark | "Light and dark" | :gray           | 6
+  warm_and_cool  | "Warm and cool"  | :blue_to_yellow | 6
+  stripes        | "Stripes"        | :jade           | 6
+  shadow         | "Shadow"         | :gray           | 6
 }
 
 // The surroundings change sides for every second match. The reference stays on the left.

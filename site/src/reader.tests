@@ -41,10 +41,10 @@ pub fn measure(tab: BrowserTab, plate: Plate, misses: [Int]) {
 // This reader shows the usual effect twice, a reversed one on the stripes, and none for hues.
 pub fn finish_every_plate(tab: BrowserTab) {
   measure(tab, :first_look, [8])
-  measure(tab, :light_and_dark, [12, -8, 10, -14])
-  measure(tab, :warm_and_cool, [22, 8, 22, -20])
-  measure(tab, :stripes, [-5, 5, -6, 4])
-  measure(tab, :shadow, [15, -13, 10, -14])
+  measure(tab, :light_and_dark, [12, -8, 10, -14, 11, -11])
+  measure(tab, :warm_and_cool, [22, 12, 22, -20, 4, -28])
+  measure(tab, :stripes, [-5, 5, -6, 4, -4, 6])
+  measure(tab, :shadow, [15, -13, 10, -14, 14, -12])
 }
 
 // Opens the page in a new browser, where every plate has this reference, and the same sliders
@@ -70,9 +70,9 @@ pub fn look_while_sealed(reference: Int, look: fn(BrowserTab, Str)) {
     expect level_of(tab, plate, ".left-patch") == reference
     look(tab, "{plate.name}-untouched")
     for number in 1..=plate.match_count {
-      if number == 4 {
+      if number >= 5 {
         open_screen(tab, "Your results")
-        look(tab, "{plate.name}-results")
+        look(tab, "{plate.name}-{number}-results")
         open_screen(tab, plate.title)
       }
 

@@ -1,6 +1,6 @@
 // What the finished plates add up to.
 import ./essays
-import ./finding { figures }
+import ./finding { figures, in_a_list }
 import ./run { Match, Run }
 import ./plate { Plate }
 import ./tally { Tally, pull }
@@ -9,7 +9,7 @@ pub data Measurement { plate: Plate, tally: Tally }
 
 // A plate counts once its matches have been repeated and its bridge has been laid.
 pub fn measurement(run: Run) -> Measurement? {
-  claim (result is not none) == (run.is_bridged and run.submitted.size == 4)
+  claim (result is not none) == (run.is_bridged and run.submitted.size == 6)
   claim if result is some(found) {
     found.plate == run.plate and Tally.of(run.matches()) == found.tally
   }
@@ -20,9 +20,9 @@ pub fn measurement(run: Run) -> Measurement? {
 
 fn Measurement.is_effect(self) -> Bool { @tally.verdict() != :no_claim }
 
-// The match that's nearest to the bias, which can stand for all four.
+// The match that's nearest to the bias, which can stand for all six.
 pub fn typical_match(matches: [Match], tally: Tally) -> Match? {
-  matches.min_by(made => (4 * pull(made) - tally.pulls().sum()).abs())
+  matches.min_by(made => (6 * pull(made) - tally.pulls.sum()).abs())
 }
 
 pub fn headline(measured: [Measurement]) -> Text {
@@ -55,7 +55,7 @@ pub fn summary(measured: [Measurement]) -> Text {
   }
 
   if measured.is_empty() {
-    return "Make a plate's four matches and drag its bridge, and your results will gather here."
+    return "Make a plate's six matches and drag its bridge, and your results will gather here."
   }
 
   var sentences = List<Text>()
@@ -71,16 +71,16 @@ fn largest_effect(effects: [Measurement]) -> Text? {
   claim (result is none) == effects.is_empty()
   claim if result is some(sentence) {
     any named in effects {
-      size = named.tally.pulls().sum().abs()
-      as_large = effects.count(it => it.tally.pulls().sum().abs() >= size)
-      (every it in effects { it.tally.pulls().sum().abs() <= size })
+      size = named.tally.pulls.sum().abs()
+      as_large = effects.count(it => it.tally.pulls.sum().abs() >= size)
+      (every it in effects { it.tally.pulls.sum().abs() <= size })
         and sentence == moved_you(named, effects.size > 1 and as_large == 1)
     }
   }
 
-  largest = try effects.max_by(it => it.tally.pulls().sum().abs())
-  total = largest.tally.pulls().sum().abs()
-  leaders = effects.count(it => it.tally.pulls().sum().abs() >= total)
+  largest = try effects.max_by(it => it.tally.pulls.sum().abs())
+  total = largest.tally.pulls.sum().abs()
+  leaders = effects.count(it => it.tally.pulls.sum().abs() >= total)
   moved_you(largest, effects.size > 1 and leaders == 1)
 }
 
@@ -95,9 +95,4 @@ fn moved_you(largest: Measurement, is_furthest: Bool) -> Text {
 fn nothing_claimed(unclaimed: [Measurement]) -> Text {
   titles = in_a_list(unclaimed.map(it => "“{it.plate.title}”"))
   "On {titles} your bias was no larger than your scatter, so nothing is claimed there."
-}
-
-fn in_a_list(names: [Text]) -> Text {
-  if names.size <= 2 { return names.join(" and ") }
-  "{names[..names.size - 1].join(", ")} and {names[names.size - 1]}"
 }

@@ -1,6 +1,6 @@
 // A plate with this bias, and a scatter of exactly 2.
 fn biased(plate: Plate, bias: Int) -> Measurement {
-  tally = Tally { first: bias - 1, second: bias - 1, third: bias - 1, fourth: bias + 3 }
+  tally = Tally { pulls: [bias - 2, bias - 2, bias, bias, bias + 2, bias + 2] }
   Measurement { plate, tally }
 }
 
@@ -33,4 +33,4 @@ test "a tie names the earlier plate, and doesn't call it the furthest" {
 }
 
 expect summary([])
-  == "Make a plate's four matches and drag its bridge, and your results will gather here."
+  == "Make a plate's six matches and drag its bridge, and your results will gather here."

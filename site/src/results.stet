@@ -83,16 +83,18 @@ view Method() {
         "difference that you can see across an edge, on a standard sRGB screen."
       </Term>
       <Term name="Bias">
-        "The mean of your four misses, with the swapped two turned round. A push from the "
+        "The mean of your six misses, with the swapped three turned round. A push from the "
         "surroundings adds up that way, and a habit of going too light or too dark cancels."
       </Term>
       <Term name="Scatter">
-        "The sample standard deviation of those same four numbers. It grows with anything "
-        "that makes them disagree, such as a shaky hand, a tired eye or that habit."
+        "How much your repeats of the same picture disagree. Take each miss's distance from the "
+        "mean of its own arrangement's three, add up the six squares, divide by 4, and take the "
+        "square root."
       </Term>
       <Term name="An effect">
-        "A bias that's larger than its scatter. Four matches are few: pure chance passes this "
-        "test about one time in seven, and a real effect can fail it. If in doubt, try again."
+        "A bias that's larger than its scatter. Six matches are few: pure chance passes this test "
+        "about one time in 14 on a plate, so about one guesser in four passes somewhere. A real "
+        "effect can fail it too. If in doubt, try again."
       </Term>
     </dl>
   </section>

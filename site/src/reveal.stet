@@ -34,7 +34,7 @@ pub view Reveal(run: Run, children: view()) {
           <Chart tally={tally} extent={extent_of([tally])}/>
           <p class="aside">
             "Bias is your average miss in the direction of the push. Scatter is how much your "
-            "matches disagree. It's an effect only if the bar clears the band."
+            "repeats of the same picture disagree. It's an effect only if the bar clears the band."
           </p>
         }
         <p>{finding.conclusion}</p>

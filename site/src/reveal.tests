@@ -1,6 +1,6 @@
 import test_tabs { css, open_tab }
 import ./plate { Plate }
-import ./reader { fill, measure, open_screen, submit_misses }
+import ./reader { fill, measure, open_screen, open_with_reference, submit_misses }
 
 with test_tabs
 
@@ -28,7 +28,7 @@ test "there's no bridge until the last match is in, and no figures until it land
 
 test "a bridge that stops just inside the reader's bars has landed" {
   tab = open_tab("/")
-  submit_misses(tab, :stripes, [9, -9, 8, -8])
+  submit_misses(tab, :stripes, [9, -9, 8, -8, 9, -8])
   tab.type("Bridge", "85")
   expect tab.texts(css("h2")) == ["The stripes moved you 8.5 steps."]
   expect tab.count(css(".landing")) == 1
@@ -53,14 +53,14 @@ test "the bridge and the figures are of the paints that were matched" {
   tab = open_tab("/")
   open_screen(tab, "Stripes")
   reference = fill(tab, ".left-patch")
-  chosen = [9, -4, 12, -7].map(miss => {
+  chosen = [9, -4, 12, -7, 10, -5].map(miss => {
     reader.adjust(tab, :stripes, miss)
     seen = (fill(tab, ".right-patch"), fill(tab, ".odd-stripes"))
     tab.click("They look the same")
     seen
   })
 
-  expect fill(tab, ".right-patch") == chosen[3].0
+  expect fill(tab, ".right-patch") == chosen[5].0
   tab.type("Bridge", "100")
   for index, (paint, stripes) in chosen {
     tab.click("Show match {index + 1}")
@@ -73,7 +73,7 @@ test "the bridge and the figures are of the paints that were matched" {
 
 test "fading and shadowing touch only the surroundings, which lie under the patches" {
   tab = open_tab("/")
-  measure(tab, :shadow, [9, -4, 12, -7])
+  measure(tab, :shadow, [9, -4, 12, -7, 10, -5])
   reference = fill(tab, ".left-patch")
   tab.type("Fade the surroundings", "75")
   expect tab.attribute(css(".surroundings"), "opacity") == "0.25"
@@ -157,24 +157,25 @@ test "the finding waits for the bridge, and leads to the next plate" {
   tab.type("Bridge", "100")
   expect tab.texts(css("h2")) == ["Yours is 8 steps lighter."] and tab.count(css(".chart")) == 0
   tab.click("Next: Light and dark")
-  expect tab.is_visible("Match 1 of 4.")
-  measure(tab, :light_and_dark, [12, -8, 10, -14])
+  expect tab.is_visible("Match 1 of 6.")
+  measure(tab, :light_and_dark, [12, -8, 10, -14, 11, -11])
   expect tab.texts(css("h2")) == ["The grounds moved you 11.0 steps."]
   expect tab.count(css(".chart")) == 1 and tab.count(css(".caveat")) == 0
 }
 
 test "a reader with no effect is told just her finding, here and in the results" {
   tab = open_tab("/")
-  measure(tab, :light_and_dark, [20, 6, -3, -9])
-  chart = "30 the other way true the usual way 30 Bias 5.0 Scatter 11.9 Match Swapped"
+  measure(tab, :light_and_dark, [20, 6, -3, -9, 4, -6])
+  chart = "30 the other way true the usual way 30 Bias 5.0 Scatter 10.0 Match Swapped"
   expect tab.texts(css(".spread > :not(.bench)")) == [
     "No effect to claim here. With the reference on the dark ground, your matches were 20 steps "
-      + "lighter and 3 steps darker. With it on the light ground, they were 6 steps lighter and "
-      + "9 steps darker.",
+      + "lighter, 3 steps darker and 4 steps lighter. With it on the light ground, they were "
+      + "6 steps lighter, 9 steps darker and 6 steps darker.",
     "{chart} Bias is your average miss in the direction of the push. Scatter is how much your "
-      + "matches disagree. It's an effect only if the bar clears the band. Your bias is no larger "
-      + "than your scatter, so it could be just shaky matching. This plate looks for lightness "
-      + "contrast, and these four matches don't show it. Next: First look Try again",
+      + "repeats of the same picture disagree. It's an effect only if the bar clears the band. "
+      + "Your bias is no larger than your scatter, so it could be just shaky matching. This plate "
+      + "looks for lightness contrast, and these six matches don't show it. Next: First look "
+      + "Try again",
   ]
 
   open_screen(tab, "Your results")
@@ -182,19 +183,20 @@ test "a reader with no effect is told just her finding, here and in the results"
     == ["Light and dark You said that these two looked the same. {chart} No effect to claim here."]
 }
 
+// These sliders all end at one level. Where they differ, she's a guesser, and may pass by chance.
 test "a reader who shoves the slider to its end is told so, and is shown no effect" {
-  tab = open_tab("/")
+  tab = open_with_reference(50)
   open_screen(tab, "Shadow")
-  for _ in 0..4 {
+  for _ in 0..6 {
     tab.type("Your patch", "76")
     tab.click("They look the same")
   }
 
   tab.type("Bridge", "100")
   expect tab.texts(css("h2")) == ["No effect to claim here."]
-  expect tab.has_text(css(".caveat"), "The slider was at its end for 4 matches")
+  expect tab.has_text(css(".caveat"), "The slider was at its end for 6 matches")
   open_screen(tab, "Your results")
-  expect tab.has_text(css("#result-shadow"), "The slider was at its end for 4 matches")
+  expect tab.has_text(css("#result-shadow"), "The slider was at its end for 6 matches")
 }
 
 test "trying again asks first, and then seals the plate again" {

@@ -47,11 +47,11 @@ pub fn Run.new(plate: Plate, edit rng: Rng) -> Run {
   Run { plate, reference: rng.between(46, 54), trials }
 }
 
-// People stop a little short, on the side that they came from. So the slider starts low, low, high
-// and high, which gives each arrangement of the surroundings one start from either end.
+// People stop a little short, on the side that they came from. So each swapped match starts from
+// the same end as the one before it: low, low, high, high, low and low.
 fn deal_trial(index: Int, edit rng: Rng) -> Trial {
   from_end = rng.between(2, 12)
-  start = if index < 2 { from_end } else { last_notch - from_end }
+  start = if index / 2 % 2 == 0 { from_end } else { last_notch - from_end }
   Trial { lowest: rng.between(0, 100 - last_notch), start }
 }
 

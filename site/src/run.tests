@@ -4,17 +4,17 @@ fn deal(plate: Plate, seed: Int) -> Run {
 }
 
 test "the matches come out together, once the last is in" {
-  trials = [0, 10, 20, 24].map(lowest => Trial { lowest, start: 5 })
+  trials = [0, 10, 20, 24, 5, 15].map(lowest => Trial { lowest, start: 5 })
   var run = Run { plate: :stripes, reference: 50, trials }
-  for notch in [60, 31, 76, 0] {
+  for notch in [60, 31, 76, 0, 45, 33] {
     run.lay_bridge()
     expect run.matches().is_empty() and not run.is_bridged
     run.submit(notch)
   }
 
-  expect run.matches().map(it => it.miss()) == [10, -9, 46, -26]
-  expect run.matches().map(it => it.is_swapped) == [false, true, false, true]
-  expect run.matches().map(it => it.is_at_end) == [false, false, true, true]
+  expect run.matches().map(it => it.miss()) == [10, -9, 46, -26, 0, -2]
+  expect run.matches().map(it => it.is_swapped) == [false, true, false, true, false, true]
+  expect run.matches().map(it => it.is_at_end) == [false, false, true, true, false, false]
   run.lay_bridge()
   expect run.is_bridged
 }
@@ -36,7 +36,7 @@ test "a slider starts well off the answer, and goes far past it both ways" (
   run = deal(plate, seed)
   for index, trial in run.trials {
     gap = trial.lowest + trial.start - run.reference
-    expect if index < 2 { gap <= -10 } else { gap >= 10 }
+    expect if index is 2 | 3 { gap >= 10 } else { gap <= -10 }
     expect trial.lowest <= run.reference - 22 and trial.lowest + last_notch >= run.reference + 22
   }
 }
@@ -53,7 +53,7 @@ test "the answer has no usual place on the slider" {
 
 test "where a slider starts, or what it covers, rules out no reference" {
   runs = List.filled_by(4000, seed => deal(:shadow, seed))
-  for index in 0..4 {
+  for index in 0..6 {
     // There are 9 references, 11 starts and 25 stretches.
     expect Set.of(runs.map(run => (run.reference, run.trials[index].start))).size == 9 * 11
     expect Set.of(runs.map(run => (run.reference, run.trials[index].lowest))).size == 9 * 25
@@ -62,7 +62,7 @@ test "where a slider starts, or what it covers, rules out no reference" {
 
 test "the answer seldom has the same place on two of a plate's sliders" {
   runs = List.filled_by(400, seed => deal(:shadow, seed))
-  for later in 1..4 {
+  for later in 1..6 {
     for earlier in 0..later {
       // Chance gives about 16.
       expect runs.count(run => run.trials[earlier].lowest == run.trials[later].lowest) <= 32

@@ -10,8 +10,8 @@ test "a reload keeps the results, the reference and the reader's place" {
   submit_misses(tab, :light_and_dark, [12, -8])
   reference = fill(tab, ".left-patch")
   tab.reload()
-  expect tab.is_visible("Match 3 of 4.") and fill(tab, ".left-patch") == reference
-  submit_misses(tab, :light_and_dark, [10, -14])
+  expect tab.is_visible("Match 3 of 6.") and fill(tab, ".left-patch") == reference
+  submit_misses(tab, :light_and_dark, [10, -14, 11, -11])
   tab.reload()
   expect tab.texts(css("h2")) == ["They look the same. Are they?"]
   tab.type("Bridge", "100")
@@ -47,8 +47,8 @@ test "a match in one tab starts the other's slider over" {
   open_screen(other, "Shadow")
   adjust(other, :shadow, 20)
   submit_misses(one, :shadow, [4])
-  expect other.is_visible("Match 2 of 4.") and other.is_disabled("They look the same")
-  submit_misses(other, :shadow, [-4, 6])
+  expect other.is_visible("Match 2 of 6.") and other.is_disabled("They look the same")
+  submit_misses(other, :shadow, [-4, 5, -5, 6])
   measure(one, :shadow, [-6])
   expect other.texts(css("h2")) == ["The shadow moved you 5.0 steps."]
 }
@@ -64,15 +64,15 @@ test "a plate that's dealt again in one tab is sealed in the other" {
 test "a late yes to trying again doesn't erase matches that were made since the question" {
   is_finished = each(false, true)
   (one, other) = (open_tab("/"), open_tab("/"))
-  measure(one, :shadow, [9, -9, 9, -9])
+  measure(one, :shadow, [9, -9, 9, -9, 9, -9])
   one.click("Try again")
   open_screen(other, "Shadow")
   other.click("Try again")
   other.click("Erase and try again")
-  submit_misses(other, :shadow, [4, -4, 6])
+  submit_misses(other, :shadow, [4, -4, 5, -5, 6])
   if is_finished { measure(other, :shadow, [-6]) }
   one.click("Erase and try again")
-  kept = if is_finished { "The shadow moved you 5.0 steps." } else { "Match 4 of 4." }
+  kept = if is_finished { "The shadow moved you 5.0 steps." } else { "Match 6 of 6." }
   expect one.is_visible(kept) and other.is_visible(kept)
 }
 
@@ -83,7 +83,7 @@ test "saved text that has a bridge before its matches is refused" {
   tab.store(:local, "notebook", saved.replace(`"is_bridged":false`, `"is_bridged":true`))
   tab.reload()
   open_screen(tab, "Stripes")
-  expect tab.is_visible("Match 1 of 4.")
+  expect tab.is_visible("Match 1 of 6.")
 }
 
 test "opening the page doesn't replace saved text that it can't read" {
@@ -108,6 +108,37 @@ test "a reader is told that her results can't be read, until her next match" {
   expect not tab.is_visible(unread)
   tab.reload()
   expect not tab.is_visible(unread) and tab.stored(:local, "notebook.unread") == "garbled"
+}
+
+test "a notebook of four-match plates can't be read, though the study beside it opens" {
+  runs = Plate.all.map(plate => {
+    count = if plate == :first_look { 1 } else { 4 }
+    trials = List.filled(count, Text(`{"lowest":10,"start":5}`)).join(",")
+    submitted = List.filled(count, Text("45")).join(",")
+    `{"plate":"`
+      + plate.name
+      + `","reference":50,"trials":[`
+      + trials
+      + `],"submitted":[`
+      + submitted
+      + `],"is_bridged":true}`
+  })
+
+  saved = `{"runs":[` + runs.join(",") + `]}`
+  study = `{"layout":"stripes","paint":"#0a141eff","first":"#2f7fa6ff","second":"#f7a41dff"}`
+  tab = open_tab("/")
+  tab.store(:local, "notebook", saved)
+  tab.store(:local, "study", study)
+  tab.reload()
+  for title in ["First look", "Your results", "Studio"] {
+    open_screen(tab, title)
+    expect tab.is_visible(unread)
+  }
+
+  expect tab.value("Both patches") == "#0a141e" and fill(tab, ".stage .odd-stripes") == "#2f7fa6ff"
+  submit_misses(tab, :first_look, [3])
+  tab.reload()
+  expect not tab.is_visible(unread) and tab.stored(:local, "notebook.unread") == saved
 }
 
 // Some of these leave text that can still be read, such as a notebook with a space before it.
@@ -251,13 +282,13 @@ test "a tab whose reference has been replaced says so" {
   saved = tab.stored(:local, "notebook") else panic("nothing was saved")
   tab.store(:local, "notebook", saved.replace(`"reference":50`, `"reference":51`))
   expect tab.texts(css(".progress"))
-    == ["Match 2 of 4. This plate has been given a new reference since you opened it."]
+    == ["Match 2 of 6. This plate has been given a new reference since you opened it."]
 }
 
 test "a browser that can't save still measures" {
   tab = open_tab("/")
   tab.set_storage_full(true)
-  measure(tab, :shadow, [4, -4, 6, -6])
+  measure(tab, :shadow, [4, -4, 5, -5, 6, -6])
   expect tab.texts(css("h2")) == ["The shadow moved you 5.0 steps."]
 }
 
@@ -277,7 +308,7 @@ data Answers { reference: Int, notches: List<Text> }
 fn play_shadow(tab: BrowserTab) -> Answers {
   open_screen(tab, "Shadow")
   var answers = Answers { reference: level_of(tab, :shadow, ".left-patch"), notches: [] }
-  for _ in 0..4 {
+  for _ in 0..6 {
     adjust(tab, :shadow, 0)
     answers.notches.push(tab.value("Your patch"))
     tab.click("They look the same")

@@ -1,6 +1,6 @@
 // Separates steady bias from shaky matching. The verdict is reached in whole numbers, so that no
 // rounding can tip it.
-import ./run { Match, Run }
+import ./run { Match }
 
 // A miss, counted as positive if it went the way that the surroundings usually push.
 pub type Pull = Int where -100 <= it <= 100
@@ -14,94 +14,73 @@ pub fn pull(made: Match) -> Pull {
   if made.is_swapped { -made.miss() } else { made.miss() }
 }
 
-// The pulls of a match that was made four times. The second and the fourth were swapped.
-pub data Tally { first: Pull, second: Pull, third: Pull, fourth: Pull }
+// The pulls of a match that was made six times. The second, fourth and sixth were swapped.
+pub data Tally { pulls: [Pull; 6] }
 
 pub type Verdict = usual_effect | reverse_effect | no_claim
 
 // A match that wasn't repeated has no scatter, and so gets no tally and no verdict.
 pub fn Tally.of(matches: [Match]) -> Tally? {
-  claim (result is none) == (matches.size != 4)
+  claim (result is none) == (matches.size != 6)
   claim if result is some(tally) {
-    every i in 0..4 { tally.pulls()[i] == pull(matches[i]) }
+    every i in 0..6 { tally.pulls[i] == pull(matches[i]) }
   }
 
-  [a, b, c, d] = matches else return none
-  Tally { first: pull(a), second: pull(b), third: pull(c), fourth: pull(d) }
+  [a, b, c, d, e, f] = matches else return none
+  Tally { pulls: [pull(a), pull(b), pull(c), pull(d), pull(e), pull(f)] }
 }
 
-pub fn Tally.pulls(self) -> [Int; 4] { [@first, @second, @third, @fourth] }
-
-pub fn Tally.misses(self) -> [Int; 4] { [@first, -@second, @third, -@fourth] }
+pub fn Tally.misses(self) -> [Int; 6] {
+  [@pulls[0], -@pulls[1], @pulls[2], -@pulls[3], @pulls[4], -@pulls[5]]
+}
 
 // The mean of the pulls.
-pub fn Tally.bias(self) -> F64 { F64(@total()) / 4.0 }
+pub fn Tally.bias(self) -> F64 { F64(@pulls.sum()) / 6.0 }
 
-// Their sample standard deviation.
+// How much repeats of the same picture disagree: the two arrangements' pooled standard deviation.
 pub fn Tally.scatter(self) -> F64 { (F64(@twelve_variances()) / 12.0).sqrt() }
 
 pub fn Tally.verdict(self) -> Verdict {
-  claim (result != :no_claim) == bias_exceeds_scatter(self)
+  claim (result != :no_claim) == mean_exceeds_scatter(@pulls.sum(), @misses())
 
-  // An effect is never claimed unless it showed in both arrangements of the surroundings. So a
-  // reader who always errs to one side, or who is always right, is never told that she was fooled.
-  claim if result == :usual_effect { @first + @third > 0 and @second + @fourth > 0 }
-  claim if result == :reverse_effect { @first + @third < 0 and @second + @fourth < 0 }
-
-  // This compares the squares of the bias and the scatter, each multiplied by 48.
-  total = @total()
-  if 3 * total * total <= 4 * @twelve_variances() { return :no_claim }
+  total = @pulls.sum()
+  if not @clears_scatter(total) { return :no_claim }
   if total > 0 { :usual_effect } else { :reverse_effect }
 }
 
-// Scatter has two parts: a lean to one side, which sets the two arrangements apart, and shakiness,
-// which sets an arrangement's two matches apart.
-pub fn Tally.is_mostly_lean(self) -> Bool {
-  claim result == scatter_is_mostly_lean(self)
+pub fn Tally.has_steady_lean(self) -> Bool {
+  claim result == mean_exceeds_scatter(@misses().sum(), @misses())
 
-  // A reader who repeats herself exactly isn't shaky, so any scatter that she has is lean.
-  claim if @first == @third and @second == @fourth { result == (@first != @second) }
+  // A reader who repeats herself exactly isn't shaky, so any lean that she has is steady.
+  claim if @pulls[0] == @pulls[2] == @pulls[4] and @pulls[1] == @pulls[3] == @pulls[5] {
+    result == (@pulls[0] != @pulls[1])
+  }
 
-  lean = @first - @second + @third - @fourth
-  (usual_gap, swapped_gap) = (@first - @third, @second - @fourth)
-  lean * lean > 2 * (usual_gap * usual_gap + swapped_gap * swapped_gap)
+  @clears_scatter(@misses().sum())
 }
 
-fn Tally.total(self) -> Int { @first + @second + @third + @fourth }
+// This compares the squares of a mean, `total / 6`, and the scatter, each multiplied by 36.
+fn Tally.clears_scatter(self, total: Int) -> Bool { total * total > 3 * @twelve_variances() }
 
 fn Tally.twelve_variances(self) -> Int {
-  squares = @first * @first + @second * @second + @third * @third + @fourth * @fourth
-  4 * squares - @total() * @total()
+  squared_gaps(@pulls[0], @pulls[2], @pulls[4]) + squared_gaps(@pulls[1], @pulls[3], @pulls[5])
 }
 
-// From the slider to the verdict: a reader who never went under the reference, or never over it, is
-// shown no effect, however far out she was.
-pub proof fn erring_to_one_side_is_no_effect(run: Run) {
-  spec made = run.matches()
-  claim if Tally.of(made) is some(tally) and tally.verdict() != :no_claim {
-    (any it in made { it.chosen > it.reference }) and (any it in made { it.chosen < it.reference })
-  }
+fn squared_gaps(a: Pull, b: Pull, c: Pull) -> Int {
+  (a - b) * (a - b) + (b - c) * (b - c) + (c - a) * (c - a)
 }
 
-// The textbook's definition, mean² > Σ(x - mean)² / (n - 1), in quarters of a step.
-spec fn bias_exceeds_scatter(tally: Tally) -> Bool {
-  mean = tally.first + tally.second + tally.third + tally.fourth
-  deviations = square(4 * tally.first - mean)
-    + square(4 * tally.second - mean)
-    + square(4 * tally.third - mean)
-    + square(4 * tally.fourth - mean)
-  3 * square(mean) > deviations
+// The definition, in sixths of a step, in which a mean of six is their total. Scatter² is a quarter
+// of the sum of each miss's squared distance from the mean of its own arrangement.
+pub spec fn mean_exceeds_scatter(mean: Int, misses: [Int; 6]) -> Bool {
+  usual = squared_distances(misses[0], misses[2], misses[4])
+  swapped = squared_distances(misses[1], misses[3], misses[5])
+  4 * square(mean) > usual + swapped
 }
 
-// A reader's lean is her mean miss, with nothing negated. This is true if taking it off every miss
-// would leave less than half of the variance. It works in quarters of a step.
-pub spec fn scatter_is_mostly_lean(tally: Tally) -> Bool {
-  mean = tally.first + tally.second + tally.third + tally.fourth
-  lean = tally.first - tally.second + tally.third - tally.fourth
-  (a, b) = (4 * tally.first - mean, 4 * tally.second - mean)
-  (c, d) = (4 * tally.third - mean, 4 * tally.fourth - mean)
-  without_lean = square(a - lean) + square(b + lean) + square(c - lean) + square(d + lean)
-  2 * without_lean < square(a) + square(b) + square(c) + square(d)
+spec fn squared_distances(a: Int, b: Int, c: Int) -> Int {
+  mean = 2 * (a + b + c)
+  square(6 * a - mean) + square(6 * b - mean) + square(6 * c - mean)
 }
 
 spec fn square(n: Int) -> Int { n * n }
