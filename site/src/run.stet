@@ -43,6 +43,13 @@ pub fn Run.new(plate: Plate, edit rng: Rng) -> Run {
       and trial.lowest + 22 <= result.reference <= trial.lowest + last_notch - 22
   }
 
+  // If the arrangements started from different ends, stopping short would pass for an effect.
+  claim every i in 1..result.trials.size {
+    if is_swapped(i) {
+      starts_low(result.trials[i]) == starts_low(result.trials[i - 1])
+    }
+  }
+
   trials = List.filled_by(plate.match_count, index => deal_trial(index, edit rng))
   Run { plate, reference: rng.between(46, 54), trials }
 }
@@ -54,6 +61,8 @@ fn deal_trial(index: Int, edit rng: Rng) -> Trial {
   start = if index / 2 % 2 == 0 { from_end } else { last_notch - from_end }
   Trial { lowest: rng.between(0, 100 - last_notch), start }
 }
+
+spec fn starts_low(trial: Trial) -> Bool { trial.start < last_notch / 2 }
 
 pub fn Run.reference_color(self) -> Color { @plate.scale.color(@reference) }
 

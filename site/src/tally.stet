@@ -1,6 +1,6 @@
 // Separates steady bias from shaky matching. The verdict is reached in whole numbers, so that no
 // rounding can tip it.
-import ./run { Match }
+import ./run { Match, Run }
 
 // A miss, counted as positive if it went the way that the surroundings usually push.
 pub type Pull = Int where -100 <= it <= 100
@@ -68,6 +68,23 @@ fn Tally.twelve_variances(self) -> Int {
 
 fn squared_gaps(a: Pull, b: Pull, c: Pull) -> Int {
   (a - b) * (a - b) + (b - c) * (b - c) + (c - a) * (c - a)
+}
+
+// From the slider to the tally: its misses are the reader's own, in the order that she made them.
+pub proof fn a_tally_has_the_misses_that_were_made(run: Run) {
+  spec made = run.matches()
+  claim if Tally.of(made) is some(tally) {
+    every i in 0..6 { tally.misses()[i] == made[i].chosen - made[i].reference }
+  }
+}
+
+// A habit, or an uneven screen, adds the same amount to all six misses. That moves their mean by
+// just as much, and can neither make an effect nor hide one.
+pub proof fn a_habit_changes_only_the_lean(tally: Tally, shifted: Tally, amount: Int) {
+  require every i in 0..6 { shifted.misses()[i] == tally.misses()[i] + amount }
+  claim shifted.misses().sum() == tally.misses().sum() + 6 * amount
+  claim identical(shifted.bias(), tally.bias()) and identical(shifted.scatter(), tally.scatter())
+  claim shifted.verdict() == tally.verdict()
 }
 
 // The definition, in sixths of a step, in which a mean of six is their total. Scatter² is a quarter
