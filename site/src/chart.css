@@ -16,17 +16,10 @@ svg { display: block; width: 100%; height: 88px; overflow: visible; }
 
 .ticks :last-child { text-align: right; }
 
-figcaption {
-  display: flex;
-  flex-wrap: wrap;
-  justify-content: space-between;
-  gap: 0.1rem 0.3rem;
-  margin-top: 0.4rem;
-  font-size: 0.75rem;
-  color: inherit;
-}
+figcaption { display: grid; gap: 0.1rem; margin-top: 0.4rem; font-size: 0.75rem; color: inherit; }
+figcaption div { display: flex; flex-wrap: wrap; gap: 0.1rem 0.7rem; }
 
-figcaption span::before {
+figcaption span:not(.lean)::before {
   content: "";
   display: inline-block;
   width: 0.6rem;

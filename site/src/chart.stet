@@ -1,6 +1,7 @@
 // The verdict as a picture. There's an effect if the bias's bar gets out of the scatter's band.
-import ./finding { figures }
+import ./finding { figures, lean_text }
 import ./plate { is_swapped }
+import ./scale { Scale }
 import ./tally { Tally }
 
 // How many steps an axis needs on each side of zero to hold all of these, as a multiple of ten.
@@ -19,15 +20,16 @@ fn percent_across(steps: F64, extent: Int) -> F64 {
   (50.0 + 50.0 * steps / F64(extent)).round_to(1)
 }
 
-pub view Chart(tally: Tally, extent: Int) {
+pub view Chart(tally: Tally, scale: Scale, extent: Int) {
   shown = figures(tally)
+  lean = lean_text(scale, tally)
   band_edge = percent_across(-tally.scatter(), extent)
   bias_end = percent_across(tally.bias(), extent)
 
   <figure class="chart">
     <svg
       role="img"
-      aria-label="Six matches, with a bias of {shown.bias} steps and a scatter of {shown.scatter}"
+      aria-label="Six matches, with a bias of {shown.bias} steps, a scatter of {shown.scatter} and a lean of {lean}"
     >
       <rect
         class="band"
@@ -52,10 +54,15 @@ pub view Chart(tally: Tally, extent: Int) {
       <span>"{extent} the other way"</span><span>"true"</span><span>"the usual way {extent}"</span>
     </div>
     <figcaption>
-      <span class="bias-key">"Bias " <b>{shown.bias}</b></span>
-      <span class="band-key">"Scatter " <b>{shown.scatter}</b></span>
-      <span class="dot-key">"Match"</span>
-      <span class="dot-key swapped">"Swapped"</span>
+      <div>
+        <span class="bias-key">"Bias " <b>{shown.bias}</b></span>
+        <span class="band-key">"Scatter " <b>{shown.scatter}</b></span>
+        <span class="lean">"Lean " <b>{lean}</b></span>
+      </div>
+      <div>
+        <span class="dot-key">"Match"</span>
+        <span class="dot-key swapped">"Swapped"</span>
+      </div>
     </figcaption>
   </figure>
 }

@@ -19,4 +19,6 @@ test "the chart draws each match, the bias and the scatter to one scale" with te
   expect tab.attribute(css(".band"), "x") == "36.5%"
   expect tab.attribute(css(".band"), "width") == "27%"
   expect tab.texts(css(".bias-key, .band-key")) == ["Bias 8.0", "Scatter 5.4"]
+  expect tab.name_of(css(".chart svg"))
+    == "Six matches, with a bias of 8.0 steps, a scatter of 5.4 and a lean of 2.7 darker"
 }

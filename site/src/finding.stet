@@ -81,6 +81,12 @@ pub fn figures(tally: Tally) -> Figures {
   Figures { bias: bias.to_fixed(places), scatter: scatter.to_fixed(places) }
 }
 
+pub fn lean_text(scale: Scale, tally: Tally) -> Text {
+  total = tally.misses().sum()
+  if total == 0 { return "0.0" }
+  "{tally.lean().abs().to_fixed(1)} {scale.direction(total)}"
+}
+
 pub fn miss_text(scale: Scale, made: Match) -> Text {
   if made.miss() == 0 { return "exactly right" }
   "{made.miss().abs().with_noun("step", "steps")} {scale.direction(made.miss())}"

@@ -19,7 +19,7 @@ p { margin: 0; }
 }
 
 @media (width >= 38rem) { .plates, .method { --across: 2; } }
-@media (width >= 72rem) { .plates, .method { --across: 4; } }
+@media (width >= 72rem) { .plates { --across: 4; } .method { --across: 5; } }
 
 article { display: grid; gap: 0.6rem; align-content: start; }
 

@@ -56,7 +56,7 @@ view Finished(run: Run, tally: Tally, extent: Int) {
     </svg>
     <p class="aside">"You said that these two looked the same."</p>
   </div>
-  <Chart tally={tally} extent={extent}/>
+  <Chart tally={tally} scale={run.plate.scale} extent={extent}/>
   <p class="verdict">{finding.headline}</p>
   if finding.caveat is some(caveat) { <p class="aside">{caveat}</p> }
 }
@@ -85,6 +85,10 @@ view Method() {
       <Term name="Bias">
         "The mean of your six misses, with the swapped three turned round. A push from the "
         "surroundings adds up that way, and a habit of going too light or too dark cancels."
+      </Term>
+      <Term name="Lean">
+        "The mean of your six misses, with none turned round. It's how far a habit or an unevenly "
+        "lit screen takes you to one side. A steady lean changes neither your bias nor your scatter."
       </Term>
       <Term name="Scatter">
         "How much your repeats of the same picture disagree. Take each miss's distance from the "

@@ -31,10 +31,11 @@ pub view Reveal(run: Run, children: view()) {
     if run.is_bridged {
       <section class="prose rest">
         if Tally.of(run.matches()) is some(tally) {
-          <Chart tally={tally} extent={extent_of([tally])}/>
+          <Chart tally={tally} scale={run.plate.scale} extent={extent_of([tally])}/>
           <p class="aside">
             "Bias is your average miss in the direction of the push. Scatter is how much your "
-            "repeats of the same picture disagree. It's an effect only if the bar clears the band."
+            "repeats of the same picture disagree. It's an effect only if the bar clears the band. "
+            "Lean is your average miss to one side."
           </p>
         }
         <p>{finding.conclusion}</p>

@@ -166,16 +166,17 @@ test "the finding waits for the bridge, and leads to the next plate" {
 test "a reader with no effect is told just her finding, here and in the results" {
   tab = open_tab("/")
   measure(tab, :light_and_dark, [20, 6, -3, -9, 4, -6])
-  chart = "30 the other way true the usual way 30 Bias 5.0 Scatter 10.0 Match Swapped"
+  chart =
+    "30 the other way true the usual way 30 Bias 5.0 Scatter 10.0 Lean 2.0 lighter Match Swapped"
   expect tab.texts(css(".spread > :not(.bench)")) == [
     "No effect to claim here. With the reference on the dark ground, your matches were 20 steps "
       + "lighter, 3 steps darker and 4 steps lighter. With it on the light ground, they were "
       + "6 steps lighter, 9 steps darker and 6 steps darker.",
     "{chart} Bias is your average miss in the direction of the push. Scatter is how much your "
       + "repeats of the same picture disagree. It's an effect only if the bar clears the band. "
-      + "Your bias is no larger than your scatter, so it could be just shaky matching. This plate "
-      + "looks for lightness contrast, and these six matches don't show it. Next: First look "
-      + "Try again",
+      + "Lean is your average miss to one side. Your bias is no larger than your scatter, so it "
+      + "could be just shaky matching. This plate looks for lightness contrast, and these six "
+      + "matches don't show it. Next: First look Try again",
   ]
 
   open_screen(tab, "Your results")

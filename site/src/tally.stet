@@ -37,6 +37,9 @@ pub fn Tally.misses(self) -> [Int; 6] {
 // The mean of the pulls.
 pub fn Tally.bias(self) -> F64 { F64(@pulls.sum()) / 6.0 }
 
+// The mean of the misses, with nothing negated.
+pub fn Tally.lean(self) -> F64 { F64(@misses().sum()) / 6.0 }
+
 // How much repeats of the same picture disagree: the two arrangements' pooled standard deviation.
 pub fn Tally.scatter(self) -> F64 { (F64(@twelve_variances()) / 12.0).sqrt() }
 
