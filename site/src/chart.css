@@ -10,6 +10,8 @@ svg { display: block; width: 100%; height: 88px; overflow: visible; }
 .ticks {
   display: grid;
   grid-template-columns: 1fr auto 1fr;
+  column-gap: 0.75rem;
+  text-wrap: balance;
   font-size: 0.75rem;
   color: var(--muted-foreground);
 }

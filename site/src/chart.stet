@@ -51,7 +51,9 @@ pub view Chart(tally: Tally, scale: Scale, extent: Int) {
       <line class="bias" x1="50%" x2="{bias_end}%" y1="73" y2="73"/>
     </svg>
     <div class="ticks" aria-hidden="true">
-      <span>"{extent} the other way"</span><span>"true"</span><span>"the usual way {extent}"</span>
+      <span>"{extent} steps the other way"</span>
+      <span>"true"</span>
+      <span>"{extent} steps the usual way"</span>
     </div>
     <figcaption>
       <div>

@@ -9,7 +9,8 @@ expect extent_of([Tally { pulls: [1, -31, 0, 2, 0, 1] }]) == 40
 test "the chart draws each match, the bias and the scatter to one scale" with test_tabs {
   tab = open_tab("/")
   measure(tab, :light_and_dark, [12, -8, -2, -14, 6, -10])
-  expect tab.texts(css(".ticks span")) == ["20 the other way", "true", "the usual way 20"]
+  expect tab.texts(css(".ticks span"))
+    == ["20 steps the other way", "true", "20 steps the usual way"]
   for index, place in ["80%", "70%", "45%", "85%", "65%", "75%"] {
     expect tab.attribute(css(".dot:nth-of-type({index + 1})"), "cx") == place
   }

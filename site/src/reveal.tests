@@ -166,8 +166,8 @@ test "the finding waits for the bridge, and leads to the next plate" {
 test "a reader with no effect is told just her finding, here and in the results" {
   tab = open_tab("/")
   measure(tab, :light_and_dark, [20, 6, -3, -9, 4, -6])
-  chart =
-    "30 the other way true the usual way 30 Bias 5.0 Scatter 10.0 Lean 2.0 lighter Match Swapped"
+  chart = "30 steps the other way true 30 steps the usual way "
+    + "Bias 5.0 Scatter 10.0 Lean 2.0 lighter Match Swapped"
   expect tab.texts(css(".spread > :not(.bench)")) == [
     "No effect to claim here. With the reference on the dark ground, your matches were 20 steps "
       + "lighter, 3 steps darker and 4 steps lighter. With it on the light ground, they were "
