@@ -133,6 +133,14 @@ test "a reader with a true eye is told of no effect" {
   expect tab.texts(css(".summary p"))[0].starts_with("On “Light and dark”, “Stripes” and “Shadow” ")
 }
 
+test "the method explains each figure, and owns up to chance" {
+  tab = open_tab("/")
+  open_screen(tab, "Your results")
+  expect tab.texts(css(".method dt")) == ["A step", "Bias", "Lean", "Scatter", "An effect"]
+  odds = "about one time in 14 on a plate, so about one guesser in four passes somewhere"
+  expect tab.has_text(css(".method"), odds)
+}
+
 test "starting over asks first, and then erases every plate" {
   tab = open_tab("/")
   measure(tab, :shadow, [15, -13, 10, -14, 14, -12])

@@ -43,8 +43,10 @@ test "the figures follow their definitions, and agree with the verdict" (tally: 
   (usual, swapped) = ([misses[0], misses[2], misses[4]], [misses[1], misses[3], misses[5]])
   squares = [usual, swapped].sum(three => three.sum(it => (it - three.sum() / 3.0).powi(2)))
   expect tally.bias() == (usual.sum() - swapped.sum()) / 6.0
+  expect tally.lean() == (usual.sum() + swapped.sum()) / 6.0
   expect tally.scatter().is_near((squares / 4.0).sqrt(), 1e-9)
   expect (tally.verdict() != :no_claim) == (tally.bias().abs() > tally.scatter())
+  expect tally.has_steady_lean() == (tally.lean().abs() > tally.scatter())
 }
 
 test "chance passes about one time in 14, as the page says" {
