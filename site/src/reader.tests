@@ -22,6 +22,9 @@ pub fn open_screen(tab: BrowserTab, title: Str) { tab.click(css("[role=tab]", sh
 pub fn adjust(tab: BrowserTab, plate: Plate, miss: Int) {
   notch = tab.value("Your patch").to_int() else panic("a slider holds a number")
   gap = level_of(tab, plate, ".right-patch") - level_of(tab, plate, ".left-patch")
+
+  // An untouched slider can't be submitted, so if it starts there she moves it off and back.
+  if gap == miss { tab.click(plate.scale.more) }
   tab.type("Your patch", "{notch - gap + miss}")
 }
 
