@@ -18,7 +18,7 @@ pub fn Finding.of(plate: Plate, matches: [Match]) -> Finding {
     is_usual = found.pulls.sum() > 0
     words = essays.terms(plate)
     ending = if is_usual { "." } else { ", the unusual way." }
-    direction = if is_usual { plate.scale.more } else { plate.scale.less }
+    direction = if is_usual { plate.scale.more() } else { plate.scale.less() }
     result.headline == "{words.culprit} moved you {figures(found).bias} steps{ending}"
       and result.conclusion.starts_with(
         "To you, the same paint looked {direction} {words.usual_place}."
@@ -57,7 +57,7 @@ spec fn claims_nothing(plate: Plate, tally: Tally, conclusion: Str) -> Bool {
       == "Your bias is no larger than your scatter, so it could be just shaky matching. {denial}"
   }
 
-  way = if misses.sum() > 0 { plate.scale.more } else { plate.scale.less }
+  way = if misses.sum() > 0 { plate.scale.more() } else { plate.scale.less() }
   habit = "as a habit or an unevenly lit screen would make you. {denial}"
   if (every miss in misses { miss > 0 }) or (every miss in misses { miss < 0 }) {
     return conclusion == "You went {way} whichever way round the picture was, {habit}"
@@ -118,11 +118,11 @@ pub fn in_a_list(names: [Text]) -> Text {
 }
 
 fn usual_effect(plate: Plate) -> Text {
-  "{how_it_looked(plate, plate.scale.more)} {essays.explanation(plate)}"
+  "{how_it_looked(plate, plate.scale.more())} {essays.explanation(plate)}"
 }
 
 fn reverse_effect(plate: Plate) -> Text {
-  "{how_it_looked(plate, plate.scale.less)} That's the opposite of {essays.terms(plate).effect}. "
+  "{how_it_looked(plate, plate.scale.less())} That's the opposite of {essays.terms(plate).effect}. "
     + "It can come of knowing the trick, and correcting too far."
 }
 

@@ -67,7 +67,7 @@ view Bench(run: Run, question: Question) {
     <div class="controls">
       <div class="adjuster">
         <button type="button" class="ghost" on.click={move_to(@notch - 1)}>
-          <Icon name={icons.chevron_left}/><span>{scale.less}</span>
+          <Icon name={icons.chevron_left}/><span>{scale.less()}</span>
         </button>
         <input
           type="range"
@@ -80,7 +80,7 @@ view Bench(run: Run, question: Question) {
           on.keydown.enter.prevent={submit()}
         />
         <button type="button" class="ghost" on.click={move_to(@notch + 1)}>
-          <span>{scale.more}</span><Icon name={icons.chevron_right}/>
+          <span>{scale.more()}</span><Icon name={icons.chevron_right}/>
         </button>
       </div>
       <button class="primary" disabled={not @is_touched}>"They look the same"</button>

@@ -24,7 +24,7 @@ pub fn adjust(tab: BrowserTab, plate: Plate, miss: Int) {
   gap = level_of(tab, plate, ".right-patch") - level_of(tab, plate, ".left-patch")
 
   // An untouched slider can't be submitted, so if it starts there she moves it off and back.
-  if gap == miss { tab.click(plate.scale.more) }
+  if gap == miss { tab.click(plate.scale.more()) }
   tab.type("Your patch", "{notch - gap + miss}")
 }
 

@@ -1,3 +1,5 @@
+import ./plate { Plate }
+
 // These are the published sRGB values of L* 0, 25, 50, 75 and 100.
 expect [0, 25, 50, 75, 100].map(level => Scale.gray.color(level).red()) == [0, 59, 119, 185, 255]
 
@@ -17,7 +19,7 @@ fn compress(ratio: F64) -> F64 {
 }
 
 test "a step is one unit of CIELAB, to within half a step" {
-  for scale in Scale.all {
+  for scale in Plate.all.map(it => it.scale) {
     for level in 0..=100 {
       (lightness, yellowness) = measure(scale.color(level))
       measured = if scale == :blue_to_yellow { yellowness + 50.0 } else { lightness }
@@ -27,7 +29,7 @@ test "a step is one unit of CIELAB, to within half a step" {
 }
 
 test "no two levels of a scale have the same color" {
-  for scale in Scale.all {
+  for scale in Plate.all.map(it => it.scale) {
     expect Set.of(List.filled_by(101, level => scale.color(level).rgba)).size == 101
   }
 }
