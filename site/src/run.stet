@@ -28,8 +28,9 @@ pub type Run {
 
 pub Run is Json
 
-// What the page needs to ask for a match. It holds nothing about the reference.
-pub data Question { index: Int, lowest: Int, start: Notch } where 0 <= lowest <= 100 - last_notch
+// What the page needs to ask for a match. Its slider has the notches from 0 to `last`.
+pub data Question { index: Int, lowest: Int, start: Notch, last: Notch }
+  where 0 <= lowest <= 100 - last
 
 // A submitted match, beside the truth.
 pub data Match { reference: Level, chosen: Level, is_swapped: Bool, is_at_end: Bool }
@@ -56,9 +57,11 @@ pub fn Run.new(plate: Plate, edit rng: Rng) -> Run {
 
 // People stop a little short, on the side that they came from. So each swapped match starts from
 // the same end as the one before it: low, low, high, high, low and low.
+pub fn starts_from_below(index: Int) -> Bool { index / 2 % 2 == 0 }
+
 fn deal_trial(index: Int, edit rng: Rng) -> Trial {
   from_end = rng.between(2, 12)
-  start = if index / 2 % 2 == 0 { from_end } else { last_notch - from_end }
+  start = if starts_from_below(index) { from_end } else { last_notch - from_end }
   Trial { lowest: rng.between(0, 100 - last_notch), start }
 }
 
@@ -79,14 +82,21 @@ pub fn Run.question(self) -> Question? {
   // The slider is the one that was dealt, which was kept off the answer.
   claim if result is some(asked) {
     dealt = @trials[@submitted.size]
-    asked.index == @submitted.size and asked.lowest == dealt.lowest and asked.start == dealt.start
+    asked.index == @submitted.size
+      and asked.lowest == dealt.lowest
+      and asked.start == dealt.start
+      and asked.last == last_notch
   }
 
   trial = try @trials.get(@submitted.size)
-  Question { index: @submitted.size, lowest: trial.lowest, start: trial.start }
+  Question { index: @submitted.size, lowest: trial.lowest, start: trial.start, last: last_notch }
 }
 
-pub fn Question.level_at(self, notch: Notch) -> Level { @lowest + notch }
+pub fn Question.level_at(self, notch: Notch) -> Level {
+  require notch <= @last
+
+  @lowest + notch
+}
 
 pub fn Run.submit(edit self, notch: Notch) {
   // Submitting is what swaps the surroundings, and it leaves the reference's color as it was.

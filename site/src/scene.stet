@@ -1,5 +1,6 @@
 // What surrounds the patches, and where things are in a picture.
 import colors { Color }
+import json { Json }
 import ./plate { Plate }
 
 pub const width = 960.0
@@ -19,6 +20,8 @@ pub table Layout | title: Str | patch_y: F64 | patch_bottom: F64 | spread: F64 |
 // Unless they're swapped, the left patch has the `first` color beside it and the right patch has
 // the `second`. On a floor they're the colors of the tiles, and the shadow is on the left.
 pub data Scene { layout: Layout, first: Color, second: Color }
+
+pub Scene is Json
 
 // Each scene is arranged so that most people see the left patch as higher on its scale than it is.
 pub table scene_for(plate: Plate) -> Scene {

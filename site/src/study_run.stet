@@ -1,0 +1,172 @@
+// One measurement of a study: a copy of the reader's colors, and her matches to her own paint. The
+// sliders are private, and no miss leaves this file until every match is in.
+import colors { Color }
+import json { Json }
+import random { Rng }
+import ./axis { Axis, Room }
+import ./plate { is_swapped }
+import ./run { Match, Notch, Question }
+import ./scale { Scale, paint_level }
+import ./scene { Scene }
+
+pub const match_count = 6
+const least_room = 20
+
+// A slider that covers `below` steps under the answer and `above` steps over it.
+data Slider { below: Int, above: Int, start: Int }
+  where 0 <= below <= 50 and 0 <= above <= 50 and 0 <= start <= below + above <= run.last_notch
+
+pub type StudyRun {
+  pub readonly scene: Scene,
+  pub readonly paint: Color,
+  pub readonly axis: Axis,
+  sliders: List<Slider>,
+  pub readonly submitted: List<Notch> = [],
+  pub readonly is_bridged: Bool = false,
+}
+  claim @sliders.size == match_count and @submitted.size <= match_count
+  claim every i in 0..@submitted.size { @submitted[i] <= @sliders[i].below + @sliders[i].above }
+  claim if @is_bridged { @submitted.size == match_count }
+  // A measurement keeps exactly the colors that the reader chose.
+  claim every method { @has_same_deal(old self) }
+
+pub StudyRun is Json
+
+// Why a paint can't be measured on this axis, if it can't.
+pub fn refusal(paint: Color, axis: Axis) -> Text? {
+  spec space = axis.room(paint)
+  claim (result is none) == (space.less >= 20 and space.more >= 20)
+
+  room = axis.room(paint)
+  if room.less >= least_room and room.more >= least_room { return none }
+  way = if room.less < least_room { axis.less } else { axis.more }
+  "This paint can't go {least_room} steps {way}."
+}
+
+pub fn StudyRun.new(scene: Scene, paint: Color, axis: Axis, seed: Int) -> StudyRun {
+  require refusal(paint, axis) is none
+  spec space = axis.room(paint)
+  claim result.scene == scene and result.paint == paint and result.axis == axis
+  claim result.submitted.is_empty()
+
+  // A slider never leaves the scale, and reaches well past the answer.
+  claim every slider in result.sliders {
+    reaches_well(slider.below, space.less) and reaches_well(slider.above, space.more)
+  }
+
+  // It starts at least 10 steps off: low, low, high, high, low and low.
+  claim every i, slider in result.sliders {
+    if i == 2 or i == 3 {
+      slider.start >= slider.below + 10
+    } else {
+      slider.start <= slider.below - 10
+    }
+  }
+
+  var rng = random.new(seed)
+  room = axis.room(paint)
+  sliders = List.filled_by(match_count, index => deal_slider(index, room, edit rng))
+  StudyRun { scene, paint, axis, sliders }
+}
+
+spec fn reaches_well(reach: Int, room: Int) -> Bool {
+  15 <= reach <= room and (room < 30 or reach >= 22)
+}
+
+// The shortest and the longest reach on a side that has this much room.
+fn reaches(room: Int) -> (Int, Int) {
+  (if room >= 30 { 22 } else { 15 }, min(room, 50))
+}
+
+// A slider's length and start are settled first, and then it's slid along the scale by a secret
+// `shift`, so that neither says where the answer is.
+fn deal_slider(index: Int, room: Room, edit rng: Rng) -> Slider {
+  (least_below, most_below) = reaches(room.less)
+  (least_above, most_above) = reaches(room.more)
+  slack = min(most_below - least_below, most_above - least_above)
+  below = rng.between(least_below, most_below - slack)
+  above = rng.between(least_above + slack, most_above)
+  start = if run.starts_from_below(index) {
+    rng.between(2, least_below - 10)
+  } else {
+    below + above - rng.between(2, least_above - 10)
+  }
+
+  shift = rng.between(0, slack)
+  Slider { below: below + shift, above: above - shift, start }
+}
+
+// Whether two runs have the same colors, scale and sliders.
+pub spec fn StudyRun.has_same_deal(self, other: StudyRun) -> Bool {
+  @scene == other.scene
+    and @paint == other.paint
+    and @axis == other.axis
+    and @sliders == other.sliders
+}
+
+pub fn StudyRun.scale(self) -> Scale {
+  // The true match is her exact paint.
+  claim result.color(paint_level) == @paint
+
+  :through(@paint, @axis)
+}
+
+pub fn StudyRun.is_complete(self) -> Bool { @submitted.size == match_count }
+
+pub fn StudyRun.question(self) -> Question? {
+  claim (result is none) == (@submitted.size == 6)
+  claim if result is some(asked) {
+    dealt = @sliders[@submitted.size]
+    asked.index == @submitted.size
+      and asked.start == dealt.start
+      and asked.lowest == paint_level - dealt.below
+      and asked.lowest + asked.last == paint_level + dealt.above
+  }
+
+  slider = try @sliders.get(@submitted.size)
+  Question {
+    index: @submitted.size,
+    lowest: paint_level - slider.below,
+    start: slider.start,
+    last: slider.below + slider.above,
+  }
+}
+
+pub fn StudyRun.submit(edit self, notch: Notch) {
+  require if @question() is some(asked) { notch <= asked.last }
+  claim identical(self, StudyRun { ..old self, submitted: @submitted })
+  claim if old @is_complete() {
+    identical(self, old self)
+  } else {
+    @submitted == old @submitted + [notch]
+  }
+
+  if not @is_complete() { @submitted.push(notch) }
+}
+
+// This is empty until the sixth match is in.
+pub fn StudyRun.matches(self) -> List<Match> {
+  claim result.size == if @submitted.size < 6 { 0 } else { 6 }
+  claim every i in 0..result.size {
+    result[i].reference == paint_level
+      and result[i].chosen == paint_level - @sliders[i].below + @submitted[i]
+      and result[i].is_swapped == (i % 2 == 1)
+  }
+
+  if not @is_complete() { return [] }
+  List.filled_by(match_count, index => {
+    (slider, notch) = (@sliders[index], @submitted[index])
+    Match {
+      reference: paint_level,
+      chosen: paint_level - slider.below + notch,
+      is_swapped: is_swapped(index),
+      is_at_end: notch == 0 or notch == slider.below + slider.above,
+    }
+  })
+}
+
+pub fn StudyRun.lay_bridge(edit self) {
+  claim identical(self, StudyRun { ..old self, is_bridged: old @is_complete() })
+
+  @is_bridged = @is_complete()
+}

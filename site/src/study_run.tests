@@ -1,0 +1,49 @@
+import ./scene { hex }
+
+const company = Scene { layout: :grounds, first: hex("#2f7fa6"), second: hex("#f7a41d") }
+
+pub fn deal(paint: Str, seed: Int = 1) -> StudyRun {
+  StudyRun(company, hex(paint), :lightness, seed)
+}
+
+expect refusal(hex("#b98a3e"), :blue_to_yellow) == "This paint can't go 20 steps yellower."
+expect refusal(hex("#303030"), :lightness) == "This paint can't go 20 steps darker."
+expect refusal(hex("#c7c7c7"), :lightness) == "This paint can't go 20 steps lighter."
+expect refusal(hex("#ee5a52"), :green_to_red) == "This paint can't go 20 steps redder."
+expect refusal(hex("#ffffff"), :green_to_red) == "This paint can't go 20 steps greener."
+expect refusal(hex("#ffffff"), :blue_to_yellow) == "This paint can't go 20 steps bluer."
+expect refusal(hex("#313131"), :lightness) is none and refusal(hex("#c6c6c6"), :lightness) is none
+
+test "the matches come out once the sixth is in, each as it was on show" (seed: Int) {
+  var study = deal("#b98a3e", seed), shown = List<Int>()
+  while study.question() is some(question) {
+    study.lay_bridge()
+    expect study.matches().is_empty() and not study.is_bridged
+    notch = [0, 1, 30, question.last - 1, question.last, question.start][question.index]
+    shown.push(question.level_at(notch))
+    study.submit(notch)
+  }
+
+  expect study.matches().map(it => Int(it.chosen)) == shown
+  expect study.matches().map(it => it.is_swapped) == [false, true, false, true, false, true]
+  expect study.matches().map(it => it.is_at_end) == [true, false, false, false, true, false]
+}
+
+test "a paint with just enough room gets sliders that stay on its scale" (seed: Int) {
+  for index, slider in deal("#313131", seed).sliders {
+    expect 15 <= slider.below <= 20 and 22 <= slider.above <= 79
+    gap = slider.start - slider.below
+    expect if index is 2 | 3 { gap >= 10 } else { gap <= -10 }
+  }
+}
+
+test "however tight the scale, a slider's length and start leave the answer six places or more" {
+  room = Room { less: each(20, 29, 30, 100), more: each(20, 30, 100) }
+  var rng = random.new(1), places = Map<(Int, Int), Set<Int>>()
+  for index in 0..60_000 {
+    slider = deal_slider(index % 6, room, edit rng)
+    _ = places.get_or_insert((slider.below + slider.above, slider.start), Set()).add(slider.below)
+  }
+
+  expect places.all((_, found) => found.size >= 6)
+}
