@@ -1,5 +1,6 @@
 // What each plate has to say, apart from the reader's own results.
 import ./plate { Plate }
+import ./scene { Scene }
 
 // These are read before matching, so they never say which way the surroundings will push.
 pub table headline(plate: Plate) -> Str {
@@ -32,6 +33,15 @@ pub table terms(plate: Plate) -> Terms {
   :warm_and_cool                 => Terms { culprit: "The hues", effect: "color contrast", usual_place: "on blue", swapped_place: "on yellow" }
   :stripes                       => Terms { culprit: "The stripes", effect: "White's illusion", usual_place: "between light stripes", swapped_place: "between dark stripes" }
   :shadow                        => Terms { culprit: "The shadow", effect: "the checker shadow illusion", usual_place: "in the shadow", swapped_place: "in the light" }
+}
+
+// Where a study's reference is in its first match, and where it is once they're swapped.
+pub fn study_places(scene: Scene) -> (Text, Text) {
+  match scene.layout {
+    :grounds => ("on {scene.first}", "on {scene.second}")
+    :stripes => ("between {scene.first} stripes", "between {scene.second} stripes")
+    :floor => ("in the shadow", "in the light")
+  }
 }
 
 // Only a reader who has shown the usual effect is given its explanation.

@@ -3,6 +3,7 @@ import ./essays
 import ./plate { Plate }
 import ./run { Match }
 import ./scale { Scale }
+import ./study_run { StudyRun }
 import ./tally { Tally, mean_exceeds_scatter }
 
 pub data Finding { headline: Text, account: Text, conclusion: Text, caveat: Text? = none }
@@ -11,7 +12,12 @@ pub fn Finding.of(plate: Plate, matches: [Match]) -> Finding {
   require not matches.is_empty()
   claim if Tally.of(matches) is some(found) and found.verdict() == :no_claim {
     result.headline == "No effect to claim here."
-      and claims_nothing(plate, found, result.conclusion)
+      and claims_nothing(
+        plate.scale,
+        found,
+        "This plate looks for {essays.terms(plate).effect}, and these six matches don't show it.",
+        result.conclusion,
+      )
   }
 
   claim if Tally.of(matches) is some(found) and found.verdict() != :no_claim {
@@ -32,21 +38,61 @@ pub fn Finding.of(plate: Plate, matches: [Match]) -> Finding {
   }
 
   tally = Tally.of(matches) else return single_match(plate.scale, matches[0])
-  culprit = essays.terms(plate).culprit
-  moved = "{culprit} moved you {figures(tally).bias} steps"
+  terms = essays.terms(plate)
+  moved = "{terms.culprit} moved you {figures(tally).bias} steps"
+  denial = "This plate looks for {terms.effect}, and these six matches don't show it."
   (headline, conclusion) = match tally.verdict() {
     :usual_effect => ("{moved}.", usual_effect(plate))
     :reverse_effect => ("{moved}, the unusual way.", reverse_effect(plate))
-    :no_claim => (Text("No effect to claim here."), no_claim(plate, tally))
+    :no_claim => (Text("No effect to claim here."), no_claim(plate.scale, tally, denial))
   }
 
-  Finding { headline, account: account(plate, matches), conclusion, caveat: caveat(matches) }
+  told = account(plate.scale, terms.usual_place, terms.swapped_place, matches)
+  Finding { headline, account: told, conclusion, caveat: caveat(matches) }
+}
+
+// The reader's own colors have no usual way, and no named illusion.
+pub fn Finding.of_study(study: StudyRun) -> Finding {
+  require study.is_complete()
+  claim if Tally.of(study.matches()) is some(found) and found.verdict() == :no_claim {
+    result.headline == "No effect to claim here."
+      and claims_nothing(
+        study.scale(),
+        found,
+        "Nothing is claimed for this company.",
+        result.conclusion,
+      )
+  }
+
+  claim if Tally.of(study.matches()) is some(found) and found.verdict() != :no_claim {
+    direction = if found.pulls.sum() > 0 { study.axis.more } else { study.axis.less }
+    result.headline == "Your colors moved you {figures(found).bias} steps."
+      and result.conclusion
+        == "To you, the same paint looked {direction} {essays.study_places(study.scene).0}."
+  }
+
+  (scale, matches) = (study.scale(), study.matches())
+  tally = Tally.of(matches) else panic("a complete study has six matches")
+  (place, swapped_place) = essays.study_places(study.scene)
+  (headline, conclusion) = if tally.verdict() == :no_claim {
+    (
+      Text("No effect to claim here."),
+      no_claim(scale, tally, "Nothing is claimed for this company."),
+    )
+  } else {
+    (
+      "Your colors moved you {figures(tally).bias} steps.",
+      how_it_looked(scale.direction(tally.pulls.sum()), place),
+    )
+  }
+
+  told = account(scale, place, swapped_place, matches)
+  Finding { headline, account: told, conclusion, caveat: caveat(matches) }
 }
 
 // All that may be concluded for a reader with no effect: the reason that fits her matches, a
 // denial, and not a word more.
-spec fn claims_nothing(plate: Plate, tally: Tally, conclusion: Str) -> Bool {
-  denial = "This plate looks for {essays.terms(plate).effect}, and these six matches don't show it."
+spec fn claims_nothing(scale: Scale, tally: Tally, denial: Str, conclusion: Str) -> Bool {
   misses = tally.misses()
   if misses == [0, 0, 0, 0, 0, 0] {
     return conclusion == "You have no bias and no scatter. {denial}"
@@ -57,7 +103,7 @@ spec fn claims_nothing(plate: Plate, tally: Tally, conclusion: Str) -> Bool {
       == "Your bias is no larger than your scatter, so it could be just shaky matching. {denial}"
   }
 
-  way = if misses.sum() > 0 { plate.scale.more() } else { plate.scale.less() }
+  way = if misses.sum() > 0 { scale.more() } else { scale.less() }
   habit = "as a habit or an unevenly lit screen would make you. {denial}"
   if (every miss in misses { miss > 0 }) or (every miss in misses { miss < 0 }) {
     return conclusion == "You went {way} whichever way round the picture was, {habit}"
@@ -104,12 +150,11 @@ fn single_match(scale: Scale, made: Match) -> Finding {
   }
 }
 
-fn account(plate: Plate, matches: [Match]) -> Text {
-  terms = essays.terms(plate)
-  usual = matches.filter(it => not it.is_swapped).map(it => miss_text(plate.scale, it))
-  swapped = matches.filter(it => it.is_swapped).map(it => miss_text(plate.scale, it))
-  "With the reference {terms.usual_place}, your matches were {in_a_list(usual)}. "
-    + "With it {terms.swapped_place}, they were {in_a_list(swapped)}."
+fn account(scale: Scale, place: Str, swapped_place: Str, matches: [Match]) -> Text {
+  usual = matches.filter(it => not it.is_swapped).map(it => miss_text(scale, it))
+  swapped = matches.filter(it => it.is_swapped).map(it => miss_text(scale, it))
+  "With the reference {place}, your matches were {in_a_list(usual)}. "
+    + "With it {swapped_place}, they were {in_a_list(swapped)}."
 }
 
 pub fn in_a_list(names: [Text]) -> Text {
@@ -118,23 +163,25 @@ pub fn in_a_list(names: [Text]) -> Text {
 }
 
 fn usual_effect(plate: Plate) -> Text {
-  "{how_it_looked(plate, plate.scale.more())} {essays.explanation(plate)}"
+  looked = how_it_looked(plate.scale.more(), essays.terms(plate).usual_place)
+  "{looked} {essays.explanation(plate)}"
 }
 
 fn reverse_effect(plate: Plate) -> Text {
-  "{how_it_looked(plate, plate.scale.less())} That's the opposite of {essays.terms(plate).effect}. "
+  looked = how_it_looked(plate.scale.less(), essays.terms(plate).usual_place)
+  "{looked} That's the opposite of {essays.terms(plate).effect}. "
     + "It can come of knowing the trick, and correcting too far."
 }
 
-fn how_it_looked(plate: Plate, direction: Str) -> Text {
-  "To you, the same paint looked {direction} {essays.terms(plate).usual_place}."
+fn how_it_looked(direction: Str, place: Str) -> Text {
+  "To you, the same paint looked {direction} {place}."
 }
 
-fn no_claim(plate: Plate, tally: Tally) -> Text {
-  claim claims_nothing(plate, tally, result)
+fn no_claim(scale: Scale, tally: Tally, denial: Str) -> Text {
+  claim claims_nothing(scale, tally, denial, result)
 
   misses = tally.misses()
-  way = plate.scale.direction(misses.sum())
+  way = scale.direction(misses.sum())
   habit = "as a habit or an unevenly lit screen would make you."
   reason: Text = if misses.all(it => it == 0) {
     "You have no bias and no scatter."
@@ -146,5 +193,5 @@ fn no_claim(plate: Plate, tally: Tally) -> Text {
     "Your bias is no larger than your scatter. You leaned {way} overall, {habit}"
   }
 
-  "{reason} This plate looks for {essays.terms(plate).effect}, and these six matches don't show it."
+  "{reason} {denial}"
 }
