@@ -1,0 +1,98 @@
+// The studies that a reader has measured, and the one that has taken over her studio.
+import json { Json }
+import ./run { Notch }
+import ./study_run { StudyRun }
+
+pub data Kept { key number: Int, run: StudyRun }
+
+pub Kept is Json
+
+pub fn Kept.title(self) -> Text { "Study {@number}" }
+
+pub type Portfolio { pub readonly open: StudyRun?, pub readonly kept: List<Kept>, next_number: Int }
+  // The results have only studies whose answers have been shown.
+  claim every study in @kept { study.run.is_bridged }
+  // No number is used twice.
+  claim every study in @kept { study.number < @next_number }
+  claim every i in 1..@kept.size { @kept[i - 1].number < @kept[i].number }
+  claim every method { @next_number >= (old self).next_number }
+  // A kept study never changes, and only removing it takes it away.
+  claim every method except [remove] { @kept.starts_with((old self).kept) }
+  // Only abandoning an unbridged measurement takes away its colors, its sliders or its matches.
+  claim every method except [abandon] {
+    if (old self).open is some(earlier) and not earlier.is_bridged {
+      @open is some(now)
+        and now.has_same_deal(earlier)
+        and now.submitted.starts_with(earlier.submitted)
+    }
+  }
+
+pub Portfolio is Json
+
+pub fn Portfolio.new() -> Portfolio { Portfolio { open: none, kept: [], next_number: 1 } }
+
+// If another tab has begun a measurement first, that one stays.
+pub fn Portfolio.begin(edit self, study: StudyRun) {
+  claim @open == (old @open else study)
+
+  if @open is none { @open = study }
+}
+
+// Here and below, `seen` is what the reader was looking at. If another tab has changed that since,
+// nothing happens.
+pub fn Portfolio.submit(edit self, seen: StudyRun, notch: Notch) {
+  claim if old @open == seen and not seen.is_complete() {
+    @open is some(now) and now.submitted == seen.submitted + [notch] and @kept == old @kept
+  } else {
+    identical(self, old self)
+  }
+
+  if edit @open is some(study) and study == seen { study.submit(notch) }
+}
+
+pub fn Portfolio.lay_bridge(edit self, seen: StudyRun) {
+  claim if old @open == seen and seen.is_complete() and not seen.is_bridged {
+    @open is some(now)
+      and now.is_bridged
+      and @next_number == old @next_number + 1
+      and @kept == old @kept + [Kept { number: old @next_number, run: now }]
+  } else {
+    identical(self, old self)
+  }
+
+  if @open != seen or not seen.is_complete() or seen.is_bridged { return }
+  var study = seen
+  study.lay_bridge()
+  @open = study
+  @kept.push(Kept { number: @next_number, run: study })
+  @next_number += 1
+}
+
+pub fn Portfolio.abandon(edit self, seen: StudyRun) {
+  claim if old @open == seen and not seen.is_bridged {
+    @open is none
+  } else {
+    identical(self, old self)
+  }
+
+  if @open == seen and not seen.is_bridged { @open = none }
+}
+
+// Gives the studio back, once the bridge has been laid.
+pub fn Portfolio.close(edit self, seen: StudyRun) {
+  claim if old @open == seen and seen.is_bridged {
+    @open is none
+  } else {
+    identical(self, old self)
+  }
+
+  if @open == seen and seen.is_bridged { @open = none }
+}
+
+// If its finding is still open in the studio, that goes too.
+pub fn Portfolio.remove(edit self, seen: Kept) {
+  claim @kept == (old @kept).filter(study => study != seen)
+
+  @close(seen.run)
+  @kept.retain(study => study != seen)
+}

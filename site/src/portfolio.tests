@@ -1,0 +1,56 @@
+import ./study_run { deal }
+
+fn on_show(portfolio: Portfolio) -> StudyRun { portfolio.open else panic("nothing is open") }
+
+fn finish(edit portfolio: Portfolio, paint: Str) {
+  portfolio.begin(deal(paint))
+  for _ in 0..6 { portfolio.submit(on_show(portfolio), 30) }
+
+  portfolio.lay_bridge(on_show(portfolio))
+}
+
+test "a match or a bridge that comes twice counts once, and an early bridge not at all" {
+  var portfolio = Portfolio()
+  portfolio.begin(deal("#b98a3e"))
+  for _ in 0..6 {
+    seen = on_show(portfolio)
+    portfolio.lay_bridge(seen)
+    for notch in [30, 31] { portfolio.submit(seen, notch) }
+    expect portfolio.kept.is_empty()
+  }
+
+  complete = on_show(portfolio)
+  portfolio.lay_bridge(complete)
+  portfolio.lay_bridge(complete)
+  portfolio.lay_bridge(on_show(portfolio))
+  expect portfolio.kept.size == 1 and portfolio.kept[0].run.submitted == [30, 30, 30, 30, 30, 30]
+}
+
+test "a tab that has fallen behind can't replace, close or abandon a newer measurement" {
+  var portfolio = Portfolio()
+  finish(edit portfolio, "#b98a3e")
+  stale = on_show(portfolio)
+  portfolio.close(stale)
+  portfolio.begin(deal("#93a061"))
+  portfolio.begin(deal("#b98a3e"))
+  portfolio.close(stale)
+  portfolio.abandon(deal("#b98a3e"))
+  expect portfolio.open == deal("#93a061")
+}
+
+test "removing the latest study closes it, and doesn't free its number" {
+  var portfolio = Portfolio()
+  finish(edit portfolio, "#b98a3e")
+  portfolio.remove(copy portfolio.kept[0])
+  expect portfolio.open is none
+  finish(edit portfolio, "#93a061")
+  expect portfolio.kept.map(it => it.title()) == ["Study 2"]
+}
+
+test "removing a study spares another that has its number since starting over" {
+  var earlier = Portfolio(), later = Portfolio()
+  finish(edit earlier, "#b98a3e")
+  finish(edit later, "#93a061")
+  later.remove(earlier.kept[0])
+  expect later.kept.size == 1 and later.open is not none
+}
