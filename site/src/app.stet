@@ -2,6 +2,8 @@
 import icons { Icon }
 import widgets/dialog
 import widgets/tabs
+import ./essays
+import ./finding { Finding }
 import ./matching { Matching }
 import ./notebook { Notebook }
 import ./plate { Plate }
@@ -10,6 +12,7 @@ import ./reveal { Reveal }
 import ./scene { scene_for }
 import ./screen { Screen }
 import ./session
+import ./setup { Setup }
 import ./studio { Studio }
 
 // Dealing a plate again changes its reference, so nothing does that unless the reader has said yes.
@@ -65,11 +68,28 @@ view PlateScreen(plate: Plate) {
   run = session.notebook.run(plate)
 
   if run.question() is some(question) {
-    <Matching run={run} question={question}/>
+    <Matching setup={Setup.of(run)} question={question} on.submit={session.submit(run, value)}>
+      view lead() {
+        <h2>{essays.headline(plate)}</h2>
+        <p>{essays.invitation(plate)}</p>
+        <p><strong>{essays.instruction(plate)}</strong></p>
+      }
+    </Matching>
   } else {
-    <Reveal run={run}>
-      next = screen.next_to_do()
-      <button class="primary" on.click={screen.go(next)}>"Next: {next.title()}"</button>
+    <Reveal
+      setup={Setup.of(run)}
+      matches={run.matches()}
+      finding={Finding.of(plate, run.matches())}
+      is_bridged={run.is_bridged}
+      on.bridge={session.lay_bridge(plate)}
+    >
+      view ending() {
+        next = screen.next_to_do()
+        <div class="onward">
+          <button class="primary" on.click={screen.go(next)}>"Next: {next.title()}"</button>
+          <button class="ghost" on.click={session.try_again(run)}>"Try again"</button>
+        </div>
+      }
     </Reveal>
   }
 }

@@ -1,65 +1,72 @@
-// A plate while it's being matched.
+// A plate or a study while it's being matched.
 import icons { Icon }
-import ./essays
 import ./patch_labels { PatchLabels }
 import ./picture { Picture }
 import ./plate { is_swapped }
-import ./run { Notch, Question, Run, last_notch }
-import ./scene { scene_for }
-import ./session
+import ./run { Notch, Question }
+import ./setup { Setup }
 
-pub view Matching(run: Run, question: Question) {
+// `lead` is the words before the picture, and `way_out` comes after all the rest.
+pub view Matching(
+  setup: Setup,
+  question: Question,
+  on.submit: Notch,
+  lead: view(),
+  way_out: view() = view() {},
+) {
   // Another tab can replace the whole notebook while this plate is open.
-  var first_reference = run.reference_color()
+  var first_reference = setup.reference
 
   <div class="spread">
-    <section class="prose lead">
-      <h2>{essays.headline(run.plate)}</h2>
-      <p>{essays.invitation(run.plate)}</p>
-      <p><strong>{essays.instruction(run.plate)}</strong></p>
-    </section>
-    <Bench key="{question.index} {question.lowest} {question.start}" run={run} question={question}/>
+    <section class="prose lead">lead()</section>
+    <Bench
+      key="{question.index} {question.lowest} {question.start} {question.last}"
+      setup={setup}
+      question={question}
+      on.submit={on.submit(value)}
+    />
     <section class="prose rest">
-      if run.plate.match_count > 1 {
+      if setup.match_count > 1 {
         <Progress
           index={question.index}
-          count={run.plate.match_count}
-          is_replaced={run.reference_color() != @first_reference}
+          count={setup.match_count}
+          is_replaced={setup.reference != @first_reference}
         />
       }
       <p class="aside">
         "Go by how it looks. If you correct for a trick that you expect, you'll measure your guess and not your eye."
       </p>
+      way_out()
     </section>
   </div>
 }
 
-view Bench(run: Run, question: Question) {
+view Bench(setup: Setup, question: Question, on.submit: Notch) {
   var notch: Notch = question.start
 
   // An untouched slider can't be submitted, or a double click would count as two matches.
   var is_touched = false
 
   fn move_to(position: Int) {
-    @notch = position.clamp(0, last_notch)
+    @notch = position.clamp(0, question.last)
     @is_touched = true
   }
 
   fn submit() {
     if not @is_touched { return }
-    session.submit(run, @notch)
-    is_last = question.index + 1 == run.plate.match_count
+    on.submit(@notch)
+    is_last = question.index + 1 == setup.match_count
     Window.focus(if is_last { "bridge" } else { "your-patch" })
   }
 
-  (scale, scene) = (run.plate.scale, scene_for(run.plate))
+  (scale, scene) = (setup.scale, setup.scene)
 
   <form class="bench" on.submit={submit()}>
     <div>
       <Picture
         scene={scene}
         is_swapped={is_swapped(question.index)}
-        left={run.reference_color()}
+        left={setup.reference}
         right={scale.color(question.level_at(@notch))}
       />
       <PatchLabels layout={scene.layout}/>
@@ -74,7 +81,7 @@ view Bench(run: Run, question: Question) {
           id="your-patch"
           aria-label="Your patch"
           min="0"
-          max={last_notch}
+          max={question.last}
           value={@notch}
           on.input={move_to(value)}
           on.keydown.enter.prevent={submit()}

@@ -1,22 +1,27 @@
-// A plate once its matches are in: first the bridge, and then what it showed.
+// A plate or a study once its matches are in: first the bridge, and then what it showed.
 import ./bridge_handle { BridgeHandle }
 import ./chart { Chart, extent_of }
 import ./finding { Finding }
 import ./patch_labels { PatchLabels }
 import ./picture { Picture }
-import ./run { Run }
-import ./scene { scene_for }
-import ./session
+import ./run { Match }
+import ./setup { Setup }
 import ./tally { Tally }
 
-// `children` is the way on to the next screen.
-pub view Reveal(run: Run, children: view()) {
-  finding = Finding.of(run.plate, run.matches())
-
+// `ending` follows the finding, and `way_out` is there until the bridge is laid.
+pub view Reveal(
+  setup: Setup,
+  matches: [Match],
+  finding: Finding,
+  is_bridged: Bool,
+  on.bridge,
+  ending: view(),
+  way_out: view() = view() {},
+) {
   <div class="spread">
-    <Bench run={run}/>
+    <Bench setup={setup} matches={matches} is_bridged={is_bridged} on.bridge={on.bridge()}/>
     <section class="prose lead" aria-live="polite">
-      if run.is_bridged {
+      if is_bridged {
         <h2>{finding.headline}</h2>
         <p>{finding.account}</p>
       } else {
@@ -26,12 +31,13 @@ pub view Reveal(run: Run, children: view()) {
           "It's a strip of the reference's own paint, one flat color from end to end. "
           "If your match is true, it will join your patch without a seam."
         </p>
+        way_out()
       }
     </section>
-    if run.is_bridged {
+    if is_bridged {
       <section class="prose rest">
-        if Tally.of(run.matches()) is some(tally) {
-          <Chart tally={tally} scale={run.plate.scale} extent={extent_of([tally])}/>
+        if Tally.of(matches) is some(tally) {
+          <Chart tally={tally} scale={setup.scale} extent={extent_of([tally])}/>
           <p class="aside">
             "Bias is your average miss in the direction of the push. Scatter is how much your "
             "repeats of the same picture disagree. It's an effect only if the bar clears the band. "
@@ -40,31 +46,28 @@ pub view Reveal(run: Run, children: view()) {
         }
         <p>{finding.conclusion}</p>
         if finding.caveat is some(caveat) { <p class="aside caveat">{caveat}</p> }
-        <div class="onward">
-          children()
-          <button class="ghost" on.click={session.try_again(run)}>"Try again"</button>
-        </div>
+        ending()
       </section>
     }
   </div>
 }
 
-view Bench(run: Run) {
+view Bench(setup: Setup, matches: [Match], is_bridged: Bool, on.bridge) {
   // The last match comes first, since it's the one that the reader was just looking at.
-  var shown = run.plate.match_count - 1
-  var reach = if run.is_bridged { 100 } else { 0 }
+  var shown = setup.match_count - 1
+  var reach = if is_bridged { 100 } else { 0 }
   var fade = 0
   var shows_true_match = false
 
   fn pull_bridge(to: Int) {
     @reach = to
-    has_landed = to >= scene_for(run.plate).layout.joining_reach
-    if has_landed and not run.is_bridged { session.lay_bridge(run.plate) }
+    has_landed = to >= setup.scene.layout.joining_reach
+    if has_landed and not is_bridged { on.bridge() }
   }
 
-  made = run.matches().get(@shown) else return
-  (scene, left) = (scene_for(run.plate), run.reference_color())
-  right = if @shows_true_match { left } else { run.plate.scale.color(made.chosen) }
+  made = matches.get(@shown) else return
+  (scene, left) = (setup.scene, setup.reference)
+  right = if @shows_true_match { left } else { setup.scale.color(made.chosen) }
 
   <div class="bench">
     <div>
@@ -80,14 +83,14 @@ view Bench(run: Run) {
       </BridgeHandle>
       <PatchLabels
         layout={scene.layout}
-        paints={if run.is_bridged { (left, right) } else { none }}
+        paints={if is_bridged { (left, right) } else { none }}
         right_name={if @shows_true_match { "The true match" } else { "Yours" }}
       />
     </div>
-    if run.is_bridged {
+    if is_bridged {
       <div class="controls tools">
-        if run.plate.match_count > 1 {
-          <MatchPicker count={run.plate.match_count} shown={edit @shown}/>
+        if setup.match_count > 1 {
+          <MatchPicker count={setup.match_count} shown={edit @shown}/>
         }
         <label class="fader">
           "Fade the surroundings" <input type="range" min="0" max="100" value={edit @fade}/>

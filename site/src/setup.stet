@@ -1,0 +1,39 @@
+// What the page needs to put a run on show, whether it's of a plate or of the reader's own study.
+import colors { Color }
+import ./essays
+import ./run { Run }
+import ./scale { Scale }
+import ./scene { Scene, scene_for }
+import ./study_run { StudyRun }
+
+// `places` say where the reference is in the first match, and once the surroundings are swapped.
+pub data Setup {
+  scene: Scene,
+  scale: Scale,
+  reference: Color,
+  match_count: Int,
+  places: (Text, Text),
+}
+
+pub fn Setup.of(run: Run) -> Setup {
+  terms = essays.terms(run.plate)
+  Setup {
+    scene: scene_for(run.plate),
+    scale: run.plate.scale,
+    reference: run.reference_color(),
+    match_count: run.plate.match_count,
+    places: (terms.usual_place, terms.swapped_place),
+  }
+}
+
+pub fn Setup.of_study(study: StudyRun) -> Setup {
+  claim result.reference == study.paint and result.scene == study.scene
+
+  Setup {
+    scene: study.scene,
+    scale: study.scale(),
+    reference: study.paint,
+    match_count: study_run.match_count,
+    places: essays.study_places(study.scene),
+  }
+}
