@@ -20,11 +20,21 @@ fn percent_across(steps: F64, extent: Int) -> F64 {
   (50.0 + 50.0 * steps / F64(extent)).round_to(1)
 }
 
+// The reader's own colors have no usual way.
+fn ends(scale: Scale) -> (Text, Text) {
+  if scale is :through(_, axis) {
+    (axis.less, axis.more)
+  } else {
+    ("the other way", "the usual way")
+  }
+}
+
 pub view Chart(tally: Tally, scale: Scale, extent: Int) {
   shown = figures(tally)
   lean = lean_text(scale, tally)
   band_edge = percent_across(-tally.scatter(), extent)
   bias_end = percent_across(tally.bias(), extent)
+  (left_end, right_end) = ends(scale)
 
   <figure class="chart">
     <svg
@@ -51,9 +61,9 @@ pub view Chart(tally: Tally, scale: Scale, extent: Int) {
       <line class="bias" x1="50%" x2="{bias_end}%" y1="73" y2="73"/>
     </svg>
     <div class="ticks" aria-hidden="true">
-      <span>"{extent} steps the other way"</span>
+      <span>"{extent} steps {left_end}"</span>
       <span>"true"</span>
-      <span>"{extent} steps the usual way"</span>
+      <span>"{extent} steps {right_end}"</span>
     </div>
     <figcaption>
       <div>

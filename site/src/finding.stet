@@ -71,8 +71,7 @@ pub fn Finding.of_study(study: StudyRun) -> Finding {
         == "To you, the same paint looked {direction} {essays.study_places(study.scene).0}."
   }
 
-  (scale, matches) = (study.scale(), study.matches())
-  tally = Tally.of(matches) else panic("a complete study has six matches")
+  (scale, matches, tally) = (study.scale(), study.matches(), Tally.of_study(study))
   (place, swapped_place) = essays.study_places(study.scene)
   (headline, conclusion) = if tally.verdict() == :no_claim {
     (

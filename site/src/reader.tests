@@ -1,7 +1,9 @@
 // Steps that the page tests share. This reader cheats, by reading the patches' paint.
 import colors
 import test_tabs { BrowserTab, css, open_blank_tab, wait }
+import ./axis { Axis }
 import ./plate { Plate }
+import ./scene { hex }
 
 pub fn fill(tab: BrowserTab, selector: Str) -> Text {
   tab.attribute(css(selector), "fill") else panic("that has no fill")
@@ -93,4 +95,37 @@ pub fn look_while_sealed(reference: Int, look: fn(BrowserTab, Str)) {
   }
 
   tab.close()
+}
+
+// Starts from one of the studio's ideas, or from a paint such as "#313131".
+pub fn begin_study(tab: BrowserTab, idea: Str, axis: Axis = :lightness) {
+  open_screen(tab, "Studio")
+  if idea.starts_with("#") { tab.type("Both patches", idea) } else { tab.click(idea) }
+  tab.type("Scale", axis.title)
+  tab.click("Measure this study")
+}
+
+// How many steps the reader's patch is from a study's reference.
+pub fn study_gap(tab: BrowserTab, axis: Axis = :lightness) -> Int {
+  (paint, patch) = (hex(fill(tab, ".left-patch")), hex(fill(tab, ".right-patch")))
+  room = axis.room(paint)
+  for steps in -room.less..=room.more {
+    if axis.color(paint, steps) == patch { return steps }
+  }
+
+  panic("that color isn't on the study's scale")
+}
+
+pub fn submit_to_study(tab: BrowserTab, misses: [Int], axis: Axis = :lightness) {
+  for miss in misses {
+    tab.type("Your patch", "0")
+    tab.type("Your patch", "{miss - study_gap(tab, axis)}")
+    tab.click("They look the same")
+  }
+}
+
+pub fn measure_study(tab: BrowserTab, idea: Str, misses: [Int], axis: Axis = :lightness) {
+  begin_study(tab, idea, axis)
+  submit_to_study(tab, misses, axis)
+  tab.type("Bridge", "100")
 }

@@ -1,18 +1,22 @@
-// The reader's notebook, which is kept in her browser. Other files can read it, and can change it
-// only by the functions here.
+// The reader's notebook and portfolio, which are kept in her browser. Other files can read them,
+// and can change them only by the functions here.
 import storage
 import widgets/dialog
 import ./notebook { Notebook }
 import ./plate { Plate }
+import ./portfolio { Portfolio }
 import ./run { Notch, Run }
+import ./study_run { StudyRun }
 
 // While no notebook can be read, one is dealt from a seed that tabs and reloads share. Saving that
 // deal instead would replace text that may be another version's results.
 var unused_seed = new_seed()
 live shared_seed = storage.slot("seed", @unused_seed, shows_notice: false)
 live store = storage.slot("notebook", Notebook(@shared_seed.value))
+live portfolio_store = storage.slot("portfolio", Portfolio())
 
 pub live notebook = @store.value
+pub live portfolio = @portfolio_store.value
 
 // Her next match or "Start over" ends this, even in a browser that can't save it.
 pub live is_unreadable = @store.is_unreadable and @store.found is none
@@ -29,7 +33,7 @@ task keep_a_seed_ready {
   }
 }
 
-fn new_seed() -> Int { Random.below(1_000_000_000) }
+pub fn new_seed() -> Int { Random.below(1_000_000_000) }
 
 pub fn submit(seen: Run, notch: Notch) { @store.change(it => it.submit(seen, notch)) }
 
@@ -43,6 +47,28 @@ pub action try_again(seen: Run) {
     seed = new_seed()
     @store.change(it => it.deal_again(seen, seed))
   }
+}
+
+pub fn begin_study(study: StudyRun) { @portfolio_store.change(it => it.begin(study)) }
+
+pub fn submit_to_study(seen: StudyRun, notch: Notch) {
+  @portfolio_store.change(it => it.submit(seen, notch))
+}
+
+pub fn bridge_study(seen: StudyRun) { @portfolio_store.change(it => it.lay_bridge(seen)) }
+
+pub fn close_study(seen: StudyRun) { @portfolio_store.change(it => it.close(seen)) }
+
+// Returns false if the reader would rather not.
+pub fn abandon_study(seen: StudyRun) -> Bool {
+  is_sure = await dialog.confirm(
+    "Abandon this measurement?",
+    detail: "Its matches will be discarded. Your study stays in the studio.",
+    accept: "Discard it",
+    is_destructive: true,
+  )
+  if is_sure { @portfolio_store.change(it => it.abandon(seen)) }
+  is_sure
 }
 
 // Returns false if the reader would rather not.

@@ -1,12 +1,17 @@
-// A place to play, where the reader picks the colors and nothing is measured.
+// A place to play, where the reader picks the colors, and may then measure them.
 import colors { Color }
 import json { Json }
 import storage
 import widgets/dialog
+import ./axis { Axis }
 import ./bridge_handle { BridgeHandle }
+import ./measuring { Measuring }
 import ./patch_labels { PatchLabels }
 import ./picture { Picture }
 import ./scene { Layout, Scene, hex }
+import ./screen
+import ./session
+import ./study_run { StudyRun, refusal }
 
 table Idea | title: Str | layout: Layout | patch: Str | first: Str | second: Str {
   ochre    | "Ochre"    | :grounds       | "#b98a3e"  | "#2f7fa6"  | "#f7a41d"
@@ -46,6 +51,10 @@ action start_from(idea: Idea) {
 }
 
 pub view Studio() {
+  if session.portfolio.open is some(measured) { <Measuring study={measured}/> } else { <Painting/> }
+}
+
+view Painting() {
   if @store.is_unreadable and @store.found is none {
     <p class="alert unread" role="alert">"Your saved study couldn't be read."</p>
   }
@@ -76,6 +85,7 @@ pub view Studio() {
           on.pick={@store.change(it => it.second = value)}
         />
       </div>
+      <MeasureForm/>
       <p class="aside">"Or start from one of these."</p>
       <div class="ideas">
         for idea in Idea.all { <IdeaButton idea={idea}/> }
@@ -120,6 +130,31 @@ view Easel() {
       </button>
     </div>
   </div>
+}
+
+view MeasureForm() {
+  var chosen = Axis.lightness
+
+  // A refusal shows only while she has the paint and the scale that it was about.
+  var tried: (Color, Axis)? = none
+  live obstacle = refusal(@study.paint, @chosen)
+
+  fn measure() {
+    @tried = (@study.paint, @chosen)
+    if @obstacle is not none { return }
+    session.begin_study(StudyRun(@study.scene(), @study.paint, @chosen, session.new_seed()))
+    screen.go(:studio)
+  }
+
+  <form class="measure" on.submit={measure()}>
+    <select aria-label="Scale" value={edit @chosen}>
+      for choice in Axis.all { <option value={choice.name}>{choice.title}</option> }
+    </select>
+    <button class="primary">"Measure this study"</button>
+  </form>
+  if @tried == (@study.paint, @chosen) and @obstacle is some(reason) {
+    <p class="alert" role="alert">{reason}</p>
+  }
 }
 
 view PaintPicker(name: Str, color: Color, on.pick: Color) {
