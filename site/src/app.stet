@@ -7,6 +7,7 @@ import ./finding { Finding }
 import ./matching { Matching }
 import ./notebook { Notebook }
 import ./plate { Plate }
+import ./portfolio { Portfolio }
 import ./results { Results }
 import ./reveal { Reveal }
 import ./scene { scene_for }
@@ -17,6 +18,10 @@ import ./studio { Studio }
 
 // Dealing a plate again changes its reference, so nothing does that unless the reader has said yes.
 claim before Notebook.deal_again(_, _, _) { dialog.confirm returned true }
+
+// Nor is a study abandoned or removed without a yes.
+claim before Portfolio.abandon(_, _) { dialog.confirm returned true }
+claim before Portfolio.remove(_, _) { dialog.confirm returned true }
 
 view Page() {
   <div class="page">

@@ -4,9 +4,10 @@ import csv
 import fields
 import extra/data_table
 import ./finding { miss_text }
-import ./essays
-import ./run { Run }
+import ./portfolio { Kept }
+import ./run { Match, Run }
 import ./scene { hex }
+import ./setup { Setup }
 
 data Entry {
   plate: Text,
@@ -21,22 +22,24 @@ data Entry {
 Entry is fields.Fields
 Entry is csv.Csv
 
-fn entries(runs: [Run]) -> List<Entry> {
+fn entries(runs: [Run], studies: [Kept]) -> List<Entry> {
+  bridged = runs.filter(run => run.is_bridged)
+  bridged.flat_map(run => entries_of(run.plate.title, Setup.of(run), run.matches()))
+    + studies.flat_map(it => entries_of(it.title(), Setup.of_study(it.run), it.run.matches()))
+}
+
+fn entries_of(title: Str, setup: Setup, matches: [Match]) -> List<Entry> {
   var found = List<Entry>()
-  for run in runs {
-    if not run.is_bridged { continue }
-    (scale, terms) = (run.plate.scale, essays.terms(run.plate))
-    for index, made in run.matches() {
-      found.push(Entry {
-        plate: run.plate.title,
-        number: index + 1,
-        place: if made.is_swapped { terms.swapped_place } else { terms.usual_place },
-        reference: "{run.reference_color()}",
-        yours: "{scale.color(made.chosen)}",
-        steps: made.miss(),
-        difference: miss_text(scale, made),
-      })
-    }
+  for index, made in matches {
+    found.push(Entry {
+      plate: title,
+      number: index + 1,
+      place: if made.is_swapped { setup.places.1 } else { setup.places.0 },
+      reference: "{setup.reference}",
+      yours: "{setup.scale.color(made.chosen)}",
+      steps: made.miss(),
+      difference: miss_text(setup.scale, made),
+    })
   }
 
   found
@@ -50,8 +53,11 @@ fn download(rows: [Entry]) {
   Files.download(File([sheet.take_text()], "color-matches.csv"))
 }
 
-pub view MatchLog(runs: [Run]) {
-  live rows = entries(runs)
+pub view MatchLog(runs: [Run], studies: [Kept]) {
+  // The table has no pager, so its one page is the largest that there can be.
+  var query = data_table.Query { page_size: 0xffff_ffff }
+
+  live rows = entries(runs, studies)
   live columns = [
     data_table.column("plate", "Plate"),
     data_table.column("number", "Match"),
@@ -60,7 +66,13 @@ pub view MatchLog(runs: [Run]) {
     data_table.column("yours", "Yours", sortable: false),
     data_table.column("steps", "Yours was"),
   ]
-  live table = data_table.table(@rows, entry => "{entry.plate} {entry.number}", @columns)
+  live table = data_table.table(
+    @rows,
+    entry => "{entry.plate} {entry.number}",
+    @columns,
+    query: @query,
+    on.query: @query = value,
+  )
 
   if @rows.is_empty() { return }
   <details>

@@ -129,3 +129,8 @@ pub fn measure_study(tab: BrowserTab, idea: Str, misses: [Int], axis: Axis = :li
   submit_to_study(tab, misses, axis)
   tab.type("Bridge", "100")
 }
+
+pub fn keep_study(tab: BrowserTab, idea: Str, misses: [Int]) {
+  measure_study(tab, idea, misses)
+  tab.click("Back to the studio")
+}

@@ -23,6 +23,15 @@ p { margin: 0; }
 
 article { display: grid; gap: 0.6rem; align-content: start; }
 
+article > header {
+  display: flex;
+  align-items: baseline;
+  justify-content: space-between;
+  border-top: 2px solid var(--foreground);
+}
+
+article > header h3 { border-top: 0; }
+
 .pair {
   display: block;
   width: 100%;
@@ -33,6 +42,7 @@ article { display: grid; gap: 0.6rem; align-content: start; }
 }
 
 .verdict { font: 700 1.0625rem/1.3 var(--font-serif); }
+.advice { font: 1.0625rem/1.3 var(--font-serif); }
 
 .blank {
   display: grid;

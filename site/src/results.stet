@@ -1,19 +1,23 @@
-// Every plate's result, side by side.
+// Every plate's result, side by side, and then each measured study's.
+import colors { Color }
+import ./advice { Advice }
 import ./chart { Chart, extent_of }
 import ./finding { Finding }
 import ./match_log { MatchLog }
 import ./picture { Picture }
+import ./portfolio { Kept }
 import ./report
-import ./run { Run }
-import ./scene { scene_for }
+import ./run { Match, Run }
 import ./screen
 import ./session
+import ./setup { Setup }
 import ./tally { Tally }
 
 pub view Results() {
   live measured = session.notebook.runs.filter_map(run => report.measurement(run))
 
-  extent = extent_of(@measured.map(it => it.tally))
+  studies = session.portfolio.kept
+  extent = extent_of(@measured.map(it => it.tally) + studies.map(it => Tally.of_study(it.run)))
 
   <div class="results">
     <header class="prose summary">
@@ -31,8 +35,9 @@ pub view Results() {
           }
         </article>
       }
+      for kept in studies { <StudyCard kept={kept} extent={extent}/> }
     </div>
-    <MatchLog runs={session.notebook.runs}/>
+    <MatchLog runs={session.notebook.runs} studies={studies}/>
     <Method/>
     <div class="onward">
       <button class="primary" on.click={screen.go(:studio)}>"Next: Studio"</button>
@@ -44,19 +49,58 @@ pub view Results() {
 }
 
 view Finished(run: Run, tally: Tally, extent: Int) {
-  made = report.typical_match(run.matches(), tally) else return
-  (left, right) = (run.reference_color(), run.plate.scale.color(made.chosen))
-  finding = Finding.of(run.plate, run.matches())
+  <TypicalMatch setup={Setup.of(run)} matches={run.matches()} tally={tally}/>
+  <Chart tally={tally} scale={run.plate.scale} extent={extent}/>
+  <Verdict finding={Finding.of(run.plate, run.matches())}/>
+}
 
-  <Picture scene={scene_for(run.plate)} is_swapped={made.is_swapped} left={left} right={right}/>
+view StudyCard(kept: Kept, extent: Int) {
+  study = kept.run
+  (setup, tally) = (Setup.of_study(study), Tally.of_study(study))
+  advised = Advice.of(study.paint, study.axis, tally)
+
+  <article id="study-{kept.number}">
+    <header><h3>{kept.title()}</h3><p class="aside">{study.axis.title}</p></header>
+    if advised is :change_to(color) {
+      <Pair setup={setup} right={color} caption="Your paint, and the color to use."/>
+    } else {
+      <TypicalMatch setup={setup} matches={study.matches()} tally={tally}/>
+    }
+    <Chart tally={tally} scale={setup.scale} extent={extent}/>
+    <Verdict finding={Finding.of_study(study)}/>
+    <p class="advice">{advised.sentence(study.paint, study.scene)}</p>
+    <div>
+      <button aria-label="Remove {kept.title()}" on.click={session.remove_study(kept)}>
+        "Remove"
+      </button>
+    </div>
+  </article>
+}
+
+view TypicalMatch(setup: Setup, matches: [Match], tally: Tally) {
+  made = report.typical_match(matches, tally) else return
+
+  <Pair
+    setup={setup}
+    right={setup.scale.color(made.chosen)}
+    is_swapped={made.is_swapped}
+    caption="You said that these two looked the same."
+  />
+}
+
+// The reference and another paint, in their company and then side by side.
+view Pair(setup: Setup, right: Color, caption: Str, is_swapped: Bool = false) {
+  <Picture scene={setup.scene} is_swapped={is_swapped} left={setup.reference} right={right}/>
   <div>
     <svg class="pair" role="img" aria-label="The two paints, side by side">
-      <rect width="50%" height="100%" fill="{left}"/>
+      <rect width="50%" height="100%" fill="{setup.reference}"/>
       <rect x="50%" width="50%" height="100%" fill="{right}"/>
     </svg>
-    <p class="aside">"You said that these two looked the same."</p>
+    <p class="aside">{caption}</p>
   </div>
-  <Chart tally={tally} scale={run.plate.scale} extent={extent}/>
+}
+
+view Verdict(finding: Finding) {
   <p class="verdict">{finding.headline}</p>
   if finding.caveat is some(caveat) { <p class="aside">{caveat}</p> }
 }
@@ -79,8 +123,8 @@ view Method() {
     <h3>"How it's measured"</h3>
     <dl class="method">
       <Term name="A step">
-        "One unit of CIELAB, in lightness or from blue to yellow. That's near the smallest "
-        "difference that you can see across an edge, on a standard sRGB screen."
+        "One unit of CIELAB, in lightness, from blue to yellow or from green to red. That's near "
+        "the smallest difference that you can see across an edge, on a standard sRGB screen."
       </Term>
       <Term name="Bias">
         "The mean of your six misses, with the swapped three turned round. A push from the "

@@ -4,7 +4,7 @@ import storage
 import widgets/dialog
 import ./notebook { Notebook }
 import ./plate { Plate }
-import ./portfolio { Portfolio }
+import ./portfolio { Kept, Portfolio }
 import ./run { Notch, Run }
 import ./study_run { StudyRun }
 
@@ -71,15 +71,32 @@ pub fn abandon_study(seen: StudyRun) -> Bool {
   is_sure
 }
 
+pub action remove_study(seen: Kept) {
+  skip if running
+
+  is_sure = await dialog.confirm(
+    "Remove {seen.title()}?",
+    detail: "Its matches and its advice will be erased.",
+    accept: "Remove it",
+    is_destructive: true,
+  )
+  if is_sure { @portfolio_store.change(it => it.remove(seen)) }
+}
+
 // Returns false if the reader would rather not.
 pub fn start_over() -> Bool {
-  detail = "All your matches will be erased, so that you or a friend can begin afresh."
+  detail = "All your matches will be erased, so that you or a friend can begin afresh. "
+    + "This erases your measured studies too, with any unfinished one. The studio's picture stays."
   is_sure = await dialog.confirm(
     "Start over?",
     detail: detail,
     accept: "Erase everything",
     is_destructive: true,
   )
-  if is_sure { @store.set(Notebook(new_seed())) }
+  if is_sure {
+    @store.set(Notebook(new_seed()))
+    @portfolio_store.set(Portfolio())
+  }
+
   is_sure
 }

@@ -1,0 +1,113 @@
+// Measured studies, as they're kept in the results.
+import test_tabs { BrowserTab, css, open_tab }
+import ./reader {
+  begin_study, fill, keep_study, measure, measure_study, open_screen, submit_to_study,
+}
+
+with test_tabs
+
+const eight_lighter = [9, -7, 8, -8, 7, -9]
+
+fn study_titles(tab: BrowserTab) -> List<Text> {
+  open_screen(tab, "Your results")
+  tab.texts(css("article h3"))[4..]
+}
+
+fn csv_rows(tab: BrowserTab) -> List<Text> {
+  for control in ["Every match, with its colors", "Download as CSV"] { tab.click(control) }
+  text = tab.downloads()[0].text()
+  text.lines()[1..].map(line => Text(line))
+}
+
+test "studies follow the plates and keep their colors, until they're removed or erased" {
+  tab = open_tab("/")
+  measure(tab, :light_and_dark, [12, -8, 10, -14, 11, -11])
+  keep_study(tab, "Ochre", eight_lighter)
+  keep_study(tab, "Ochre", [14, -2, 13, -3, 12, -4])
+  tab.click("Moss")
+  tab.reload()
+  expect study_titles(tab) == ["Study 1", "Study 2"]
+  expect tab.texts(css(".summary > *")) == [
+    "The surroundings fooled you on 1 of 1 plate.",
+    "The grounds moved you 11.0 steps, against a scatter of 2.2.",
+  ]
+  for card in ["#study-1", "#study-2"] {
+    expect tab.texts(css("{card} :is(header p, .verdict, .advice)")) == [
+      "Lightness",
+      "Your colors moved you 8.0 steps.",
+      "To look like #b98a3e on #2f7fa6, use #d09f52 on #f7a41d.",
+    ]
+    parts = ["left-patch", "left-ground", "right-patch", "right-ground"]
+    expect parts.map(it => fill(tab, "{card} .{it}"))
+      == ["#b98a3eff", "#2f7fa6ff", "#d09f52ff", "#f7a41dff"]
+  }
+
+  rows = csv_rows(tab)
+  expect rows.size == 18 and tab.count(css("tbody tr")) == 18
+  expect rows[8] == "Study 1,3,on #2f7fa6,#b98a3e,#d09f52,8,8 steps lighter"
+  expect rows[17].starts_with("Study 2,6,on #f7a41d,#b98a3e,")
+
+  for button in ["Remove Study 1", "Cancel"] { tab.click(button) }
+  expect study_titles(tab) == ["Study 1", "Study 2"]
+  for button in ["Remove Study 1", "Remove it"] { tab.click(button) }
+  expect tab.count(css("tbody tr")) == 12
+  keep_study(tab, "Moss", eight_lighter)
+  tab.click("Measure this study")
+  expect study_titles(tab) == ["Study 2", "Study 3"]
+
+  tab.click("Start over")
+  expect tab.has_text(css("dialog"), "erases your measured studies too, with any unfinished one")
+  tab.click("Erase everything")
+  expect study_titles(tab).is_empty()
+  open_screen(tab, "Studio")
+  expect tab.value("Both patches") == "#93a061"
+  keep_study(tab, "Moss", eight_lighter)
+  expect study_titles(tab) == ["Study 1"]
+}
+
+test "a study gets its card and its number only from its bridge" {
+  tab = open_tab("/")
+  begin_study(tab, "Ochre")
+  submit_to_study(tab, eight_lighter)
+  expect study_titles(tab).is_empty() and tab.count(css("table")) == 0
+  open_screen(tab, "Studio")
+  for button in ["Abandon", "Discard it"] { tab.click(button) }
+  measure_study(tab, "Plum", [4, -4, 2, -2, 0, 0], :green_to_red)
+  expect study_titles(tab) == ["Study 1"] and tab.is_visible("Nothing is measured yet.")
+  expect tab.texts(css("#study-1 :is(header p, .ticks, .verdict, .advice)")) == [
+    "Green to red",
+    "10 steps greener true 10 steps redder",
+    "No effect to claim here.",
+    "These matches give no reason to change your paint.",
+  ]
+}
+
+test "the charts' shared axis has room for a study's misses" {
+  tab = open_tab("/")
+  measure(tab, :shadow, eight_lighter)
+  measure_study(tab, "Ochre", [22, -20, 22, -20, 22, -20])
+  open_screen(tab, "Your results")
+  expect tab.texts(css(".ticks :last-child")) == ["30 steps the usual way", "30 steps lighter"]
+}
+
+test "the table has every match of five studies, however it's sorted" {
+  set_time_limit(120s)
+  tab = open_tab("/")
+  for _ in 0..5 { keep_study(tab, "Coral", eight_lighter) }
+  open_screen(tab, "Your results")
+  expect csv_rows(tab).size == 30 and tab.count(css("tbody tr")) == 30
+  tab.click("Yours was")
+  rows = tab.texts(css("tbody tr"))
+  expect rows.size == 30 and rows[0].ends_with("9 steps darker")
+}
+
+test "a late yes to removing spares a new study of the same number" {
+  (one, other) = (open_tab("/"), open_tab("/"))
+  keep_study(one, "Ochre", eight_lighter)
+  for tab in [one, other] { open_screen(tab, "Your results") }
+  one.click("Remove Study 1")
+  for button in ["Start over", "Erase everything"] { other.click(button) }
+  keep_study(other, "Moss", eight_lighter)
+  one.click("Remove it")
+  expect study_titles(one) == ["Study 1"]
+}
