@@ -1,5 +1,6 @@
 // The reader's notebook and portfolio, which are kept in her browser. Other files can read them,
 // and can change them only by the functions here.
+import json
 import storage
 import widgets/dialog
 import ./notebook { Notebook }
@@ -18,8 +19,11 @@ live portfolio_store = storage.slot("portfolio", Portfolio())
 pub live notebook = @store.value
 pub live portfolio = @portfolio_store.value
 
+live is_notebook_lost = @store.is_unreadable and @store.found is none
+live is_portfolio_lost = @portfolio_store.is_unreadable and @portfolio_store.found is none
+
 // Her next match or "Start over" ends this, even in a browser that can't save it.
-pub live is_unreadable = @store.is_unreadable and @store.found is none
+pub live is_unreadable = @is_notebook_lost or @is_portfolio_lost
 
 task keep_a_seed_ready {
   restart on @store.found is none, @shared_seed.found is none
@@ -35,7 +39,29 @@ task keep_a_seed_ready {
 
 pub fn new_seed() -> Int { Random.below(1_000_000_000) }
 
-pub fn submit(seen: Run, notch: Notch) { @store.change(it => it.submit(seen, notch)) }
+// A slot replaces unreadable text only with a changed value, but a match of either kind has to end
+// the notice. The empty change ends it in a browser that can't save.
+fn replace_what_is_unreadable() {
+  if @store.is_unreadable {
+    write_over("notebook", json.encode(@notebook))
+    @store.change(_ => {})
+  }
+
+  if @portfolio_store.is_unreadable {
+    write_over("portfolio", json.encode(@portfolio))
+    @portfolio_store.change(_ => {})
+  }
+}
+
+fn write_over(key: Str, text: Str) {
+  is_copied = Storage.set(:local, "{key}.unread", Storage.get(:local, key))
+  if is_copied { _ = Storage.set(:local, key, text) }
+}
+
+pub fn submit(seen: Run, notch: Notch) {
+  @store.change(it => it.submit(seen, notch))
+  replace_what_is_unreadable()
+}
 
 pub fn lay_bridge(plate: Plate) { @store.change(it => it.lay_bridge(plate)) }
 
@@ -53,6 +79,7 @@ pub fn begin_study(study: StudyRun) { @portfolio_store.change(it => it.begin(stu
 
 pub fn submit_to_study(seen: StudyRun, notch: Notch) {
   @portfolio_store.change(it => it.submit(seen, notch))
+  replace_what_is_unreadable()
 }
 
 pub fn bridge_study(seen: StudyRun) { @portfolio_store.change(it => it.lay_bridge(seen)) }
@@ -96,6 +123,7 @@ pub fn start_over() -> Bool {
   if is_sure {
     @store.set(Notebook(new_seed()))
     @portfolio_store.set(Portfolio())
+    replace_what_is_unreadable()
   }
 
   is_sure

@@ -1,7 +1,8 @@
 // Measured studies, as they're kept in the results.
 import test_tabs { BrowserTab, css, open_tab }
 import ./reader {
-  begin_study, fill, keep_study, measure, measure_study, open_screen, submit_to_study,
+  begin_study, fill, keep_study, measure, measure_study, open_screen, submit_misses,
+  submit_to_study,
 }
 
 with test_tabs
@@ -110,4 +111,88 @@ test "a late yes to removing spares a new study of the same number" {
   keep_study(other, "Moss", eight_lighter)
   one.click("Remove it")
   expect study_titles(one) == ["Study 1"]
+}
+
+const unread = "Your saved results couldn't be read."
+
+test "unreadable studies or plates get the notice until any match, and spare each other" {
+  (key, way_on) = (each("portfolio", "notebook"), each("plate", "study", "start over"))
+  tab = open_tab("/")
+  measure(tab, :shadow, eight_lighter)
+  keep_study(tab, "Ochre", eight_lighter)
+  tab.store(:local, key, "garbled")
+  tab.reload()
+  for title in ["First look", "Studio", "Your results"] {
+    open_screen(tab, title)
+    expect tab.is_visible(unread)
+  }
+
+  spared = if key == "portfolio" { "Shadow" } else { "Study 1" }
+  expect tab.texts(css("article:has(.chart) h3")) == [spared]
+  match way_on {
+    "plate" => submit_misses(tab, :stripes, [3])
+    "study" => {
+      begin_study(tab, "Ochre")
+      submit_to_study(tab, [3])
+    }
+    else => for button in ["Start over", "Erase everything"] { tab.click(button) }
+  }
+
+  expect not tab.is_visible(unread)
+  tab.reload()
+  expect not tab.is_visible(unread) and tab.stored(:local, "{key}.unread") == "garbled"
+}
+
+test "saved measurements that are out of shape are refused" {
+  (right, wrong) = each(
+    (`"is_bridged":false`, `"is_bridged":true`),
+    (`"is_bridged":true`, `"is_bridged":false`),
+    (`"next_number":2`, `"next_number":1`),
+    (`"submitted":[]`, `"submitted":[76]`),
+    (`"below":`, `"below":1`),
+  )
+  tab = open_tab("/")
+  keep_study(tab, "Ochre", eight_lighter)
+  tab.click("Measure this study")
+  saved = tab.stored(:local, "portfolio") else panic("nothing was saved")
+  tab.store(:local, "portfolio", saved.replace(right, wrong))
+  tab.reload()
+  expect tab.is_visible(unread)
+}
+
+test "a browser that can't save still measures a study, whatever it couldn't read" {
+  tab = open_tab("/")
+  tab.store(:local, each("portfolio", "notebook", "something else"), "garbled")
+  tab.reload()
+  tab.set_storage_full(true)
+  keep_study(tab, "Moss", eight_lighter)
+  expect study_titles(tab) == ["Study 1"] and not tab.is_visible(unread)
+}
+
+// The page saved this before it could measure studies.
+const earlier_notebook = [
+  `{"runs":[{"plate":"first_look","reference":47,"trials":[{"lowest":2,"start":6}],"submitted":[],`,
+  `"is_bridged":false},{"plate":"light_and_dark","reference":53,"trials":[{"lowest":5,"start":4},`,
+  `{"lowest":2,"start":8},{"lowest":12,"start":66},{"lowest":10,"start":71},`,
+  `{"lowest":23,"start":6},{"lowest":0,"start":5}],"submitted":[],"is_bridged":false},`,
+  `{"plate":"warm_and_cool","reference":49,"trials":[{"lowest":24,"start":12},`,
+  `{"lowest":17,"start":2},{"lowest":7,"start":71},{"lowest":13,"start":69},`,
+  `{"lowest":21,"start":4},{"lowest":16,"start":9}],"submitted":[],"is_bridged":false},`,
+  `{"plate":"stripes","reference":46,"trials":[{"lowest":24,"start":6},{"lowest":2,"start":11},`,
+  `{"lowest":14,"start":68},{"lowest":12,"start":67},{"lowest":21,"start":3},`,
+  `{"lowest":22,"start":3}],"submitted":[31,40],"is_bridged":false},`,
+  `{"plate":"shadow","reference":53,"trials":[{"lowest":2,"start":7},{"lowest":18,"start":11},`,
+  `{"lowest":5,"start":67},{"lowest":0,"start":66},{"lowest":1,"start":5},`,
+  `{"lowest":10,"start":6}],"submitted":[66,22,58,39,66,31],"is_bridged":true}]}`,
+].join("")
+
+test "results from before there were studies open as they were" {
+  tab = open_tab("/")
+  tab.store(:local, "notebook", earlier_notebook)
+  tab.reload()
+  open_screen(tab, "Shadow")
+  expect tab.texts(css(".chart b")) == ["13.0", "2.0", "0.0"] and not tab.is_visible(unread)
+  expect fill(tab, ".left-patch") == "#7f7f7fff"
+  open_screen(tab, "Stripes")
+  expect tab.is_visible("Match 3 of 6.") and fill(tab, ".left-patch") == "#287a65ff"
 }
