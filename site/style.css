@@ -45,7 +45,7 @@ html, body { background: var(--paper); }
 [role=tabpanel] { padding: 0; }
 main:focus-visible { outline: none; }
 
-.emblem { display: grid; place-items: center; width: 1.5rem; height: 1rem; }
+.emblem { position: relative; width: 1.5rem; height: 1rem; }
 .emblem-grounds { background-image: linear-gradient(90deg, currentcolor 50%, transparent 0); }
 
 .emblem-stripes {
@@ -54,18 +54,26 @@ main:focus-visible { outline: none; }
 
 .emblem-floor { background-image: repeating-conic-gradient(currentcolor 0 25%, transparent 0 50%); }
 
+/* The tick hangs off a corner, so that the emblem can still be made out. */
 .emblem svg {
+  position: absolute;
+  top: -0.5rem;
+  right: -0.35rem;
   width: 0.8rem;
   height: 0.8rem;
   padding: 1px;
   border-radius: 50%;
-  background: white;
-  color: black;
+  outline: 1px solid var(--paper);
+  background: var(--foreground);
+  color: white;
   stroke-width: 3.5;
 }
 
-/* On a phone the tabs keep to one line, with a plate's emblem standing for its name. */
+.plate-name { display: none; margin: -0.75rem 0 0.25rem; font-size: 0.9375rem; font-weight: 600; }
+
+/* On a phone the tabs keep to one line of emblems, and the open plate is named under them. */
 @media (width < 50rem) {
+  .plate-name { display: block; }
   .masthead [role=tablist] { flex: 1 0 100%; justify-content: space-between; gap: 0 0.5rem; }
   .emblem + .tab-title { position: absolute; width: 1px; overflow: hidden; clip-path: inset(50%); }
 }

@@ -72,6 +72,7 @@ view TabLabel(item: Screen) {
 view PlateScreen(plate: Plate) {
   run = session.notebook.run(plate)
 
+  <p class="plate-name">{plate.title}</p>
   if run.question() is some(question) {
     <Matching setup={Setup.of(run)} question={question} on.submit={session.submit(run, value)}>
       view lead() {

@@ -1,5 +1,7 @@
 import test_tabs { css, open_tab }
-import ./reader { finish_every_plate, measure, open_screen }
+import ./reader {
+  begin_study, finish_every_plate, keep_study, measure, open_screen, submit_to_study,
+}
 
 with test_tabs
 
@@ -16,6 +18,51 @@ test "the screens fit a small phone, before the matches and after" {
       expect not tab.overflows_horizontally(css("html, main"))
     }
   }
+}
+
+test "a phone has room for a measurement, and for five studies in the results" {
+  set_time_limit(240s)
+  tab = open_tab("/")
+  tab.resize(each(390, 340), 800)
+  for idea in ["Ochre", "Moss", "Mint", "Dusk"] { keep_study(tab, idea, [9, -7, 8, -8, 7, -9]) }
+  begin_study(tab, "Coral")
+  for miss in [12, -12, 12, -12, 12, -12] {
+    submit_to_study(tab, [miss])
+    expect not tab.overflows_horizontally(css("html, main"))
+  }
+
+  tab.type("Bridge", "100")
+  for title in ["Studio", "Stripes", "Your results"] {
+    open_screen(tab, title)
+    expect not tab.overflows_horizontally(css("html, main"))
+  }
+
+  // The open table reaches 10 pixels into the page's margins, as Stet's look has it, but no
+  // further.
+  tab.click("Every match, with its colors")
+  expect tab.is_visible("Remove Study 5")
+  expect not tab.overflows_horizontally(css("html, details > div"))
+}
+
+test "a phone names the open plate, before its matches and after" {
+  tab = open_tab("/")
+  tab.resize(390, 800)
+  open_screen(tab, "Stripes")
+  for is_finished in [false, true] {
+    if is_finished { measure(tab, :stripes, [9, -4, 12, -7, 10, -5]) }
+    name = tab.bounding_box(css(".plate-name", text: "Stripes"))
+    expect name.width > 50.0 and name.height > 14.0 and 0.0 < name.y < 200.0
+  }
+}
+
+test "a tick covers under a tenth of its emblem, and isn't cut off" {
+  tab = open_tab("/")
+  tab.resize(each(390, 1280), 800)
+  measure(tab, :first_look, [8])
+  (emblem, tick) = (tab.bounding_box(css(".emblem:has(svg)")), tab.bounding_box(css(".emblem svg")))
+  covered = (emblem.x + emblem.width - tick.x) * (tick.y + tick.height - emblem.y)
+  expect tick.overlaps(emblem) and covered < 0.1 * emblem.width * emblem.height
+  expect tick.y >= tab.bounding_box(css("[role=tablist]")).y
 }
 
 test "a picture and its controls are in view together on a short laptop" {
