@@ -73,7 +73,10 @@ pub view Chart(tally: Tally, scale: Scale, extent: Int) {
       </div>
       <div>
         <span class="dot-key">"Match"</span>
-        <span class="dot-key swapped">"Swapped"</span>
+        // Where the ends name directions, a swapped miss that was darker is drawn toward "lighter".
+        <span class="dot-key swapped">
+          "Swapped" if scale is :through(_, _) { ", turned round" }
+        </span>
       </div>
     </figcaption>
   </figure>

@@ -44,6 +44,7 @@ test "Plum's half step rounds away from zero, and nothing calls it unusual" {
   sentence = "To look like #94689c on #3a1a5c, use #896d9c on #d9c3cf."
   expect outcome(tab) == ["Your colors moved you 6.5 steps.", "6.5", "0.0", "0.5 greener", sentence]
   expect tab.texts(css(".ticks span")) == ["10 steps greener", "true", "10 steps redder"]
+  expect tab.texts(css(".dot-key")) == ["Match", "Swapped, turned round"]
   expect not tab.screen().contains("usual")
 }
 
