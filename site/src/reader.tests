@@ -134,3 +134,28 @@ pub fn keep_study(tab: BrowserTab, idea: Str, misses: [Int]) {
   measure_study(tab, idea, misses)
   tab.click("Back to the studio")
 }
+
+// The same for a study. Here it's the sliders that differ: each has the answer at the notch
+// `answer`, and the reader sets it to 30.
+pub fn look_while_study_is_sealed(answer: Int, look: fn(BrowserTab, Str)) {
+  slider = "\{\"below\":{answer},\"above\":{60 - answer},\"start\":5\}"
+  colors_chosen =
+    `"scene":{"layout":"grounds","first":"#2f7fa6","second":"#f7a41d"},"paint":"#b98a3e"`
+  study = colors_chosen + `,"axis":"lightness","sliders":[` + List.filled(6, slider).join(",") + `]`
+  tab = open_blank_tab(browser: "answer-{answer}")
+  tab.store(:local, "portfolio", `{"open":{` + study + `},"kept":[],"next_number":1}`)
+  tab.visit("/")
+  for number in 1..=6 {
+    open_screen(tab, "Your results")
+    look(tab, "study-{number}-results")
+    open_screen(tab, "Studio")
+    tab.type("Your patch", "30")
+    expect study_gap(tab) == 30 - answer
+    wait(1m)
+    look(tab, "study-match-{number}")
+    tab.click("They look the same")
+  }
+
+  look(tab, "study-unbridged")
+  tab.close()
+}
