@@ -3,7 +3,9 @@ import colors { Color }
 import ./axis { Axis }
 import ./essays
 import ./scene { Scene }
-import ./tally { Tally, a_habit_changes_only_the_lean, mean_exceeds_scatter }
+import ./tally {
+  Tally, a_habit_changes_only_the_lean, an_effect_is_at_least_half_a_step, mean_exceeds_scatter,
+}
 
 pub type Advice = keep_paint | change_to(Color) | out_of_reach
 
@@ -37,6 +39,7 @@ fn rounded_bias(tally: Tally) -> Int {
   claim if tally.verdict() != :no_claim { result != 0 }
 
   total = tally.pulls.sum()
+  proof an_effect_is_at_least_half_a_step(tally)
   if total < 0 { (total - 3) / 6 } else { (total + 3) / 6 }
 }
 

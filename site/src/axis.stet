@@ -16,9 +16,12 @@ pub fn Axis.room(self, paint: Color) -> Room {
   Room { less: @steps_to_end(from, -1), more: @steps_to_end(from, 1) }
 }
 
+// sRGB is narrower than this along every axis. The bound only shows that a search ends.
+const widest = 256
+
 fn Axis.steps_to_end(self, from: Lab, sign: Int) -> Int {
   var steps = 0
-  while @includes(from.moved(self, sign * (steps + 1))) { steps += 1 }
+  while steps < widest and @includes(from.moved(self, sign * (steps + 1))) { steps += 1 }
 
   steps
 }

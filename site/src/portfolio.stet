@@ -94,5 +94,9 @@ pub fn Portfolio.remove(edit self, seen: Kept) {
   claim @kept == (old @kept).filter(study => study != seen)
 
   @close(seen.run)
+  prove every later in 0..@kept.size {
+    every earlier in 0..later { @kept[earlier].number < @kept[later].number }
+  }
+
   @kept.retain(study => study != seen)
 }

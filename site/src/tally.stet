@@ -98,6 +98,19 @@ pub proof fn a_habit_changes_only_the_lean(tally: Tally, shifted: Tally, amount:
   claim shifted.verdict() == tally.verdict()
 }
 
+// Repeats that agree exactly have a total that's a multiple of 3, and any others have too much
+// scatter for a smaller one.
+pub proof fn an_effect_is_at_least_half_a_step(tally: Tally) {
+  claim if tally.verdict() != :no_claim { tally.pulls.sum().abs() >= 3 }
+
+  unequal_pulls_have_gaps(tally.pulls[0], tally.pulls[2], tally.pulls[4])
+  unequal_pulls_have_gaps(tally.pulls[1], tally.pulls[3], tally.pulls[5])
+}
+
+proof fn unequal_pulls_have_gaps(a: Pull, b: Pull, c: Pull) {
+  claim squared_gaps(a, b, c) >= if a == b == c { 0 } else { 2 }
+}
+
 // The definition, in sixths of a step, in which a mean of six is their total. Scatter² is a quarter
 // of the sum of each miss's squared distance from the mean of its own arrangement.
 pub spec fn mean_exceeds_scatter(mean: Int, misses: [Int; 6]) -> Bool {
