@@ -25,17 +25,20 @@ pub fn typical_match(matches: [Match], tally: Tally) -> Match? {
   matches.min_by(made => (6 * pull(made) - tally.pulls.sum()).abs())
 }
 
-pub fn headline(measured: [Measurement]) -> Text {
+pub fn headline(measured: [Measurement], has_studies: Bool) -> Text {
   spec fooled = measured.count(it => it.tally.verdict() != :no_claim)
   claim if fooled > 0 {
     result
       == "The surroundings fooled you on {fooled} of {measured.size.with_noun("plate", "plates")}."
+  } else if measured.is_empty() and has_studies {
+    result == "None of the four plates is measured yet."
   } else if measured.is_empty() {
     result == "Nothing is measured yet."
   } else {
     result == "Your matches don't show that you were fooled."
   }
 
+  if measured.is_empty() and has_studies { return "None of the four plates is measured yet." }
   if measured.is_empty() { return "Nothing is measured yet." }
   effects = measured.count(it => it.is_effect())
   if effects == 0 { return "Your matches don't show that you were fooled." }

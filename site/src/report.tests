@@ -8,7 +8,7 @@ test "biases that only reach their scatter are summed up as nothing" {
   measured = [
     biased(:light_and_dark, 2), biased(:warm_and_cool, -2), biased(:stripes, 0), biased(:shadow, 1),
   ]
-  expect headline(measured) == "Your matches don't show that you were fooled."
+  expect headline(measured, each(false, true)) == "Your matches don't show that you were fooled."
   expect summary(measured)
     == "On “Light and dark”, “Warm and cool”, “Stripes” and “Shadow” your bias was no larger than "
       + "your scatter, so nothing is claimed there."
@@ -16,7 +16,7 @@ test "biases that only reach their scatter are summed up as nothing" {
 
 test "a lone effect isn't called the furthest" {
   measured = [biased(:light_and_dark, 2), biased(:stripes, 3), biased(:shadow, 0)]
-  expect headline(measured) == "The surroundings fooled you on 1 of 3 plates."
+  expect headline(measured, each(false, true)) == "The surroundings fooled you on 1 of 3 plates."
   expect summary(measured)
     == "The stripes moved you 3.0 steps, against a scatter of 2.0. On “Light and dark” and "
       + "“Shadow” your bias was no larger than your scatter, so nothing is claimed there."

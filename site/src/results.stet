@@ -21,7 +21,7 @@ pub view Results() {
 
   <div class="results">
     <header class="prose summary">
-      <h2>{report.headline(@measured)}</h2>
+      <h2>{report.headline(@measured, not studies.is_empty())}</h2>
       <p>{report.summary(@measured)}</p>
     </header>
     <div class="plates">

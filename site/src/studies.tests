@@ -8,6 +8,7 @@ import ./reader {
 with test_tabs
 
 const eight_lighter = [9, -7, 8, -8, 7, -9]
+const no_plates = "None of the four plates is measured yet."
 
 fn study_titles(tab: BrowserTab) -> List<Text> {
   open_screen(tab, "Your results")
@@ -74,13 +75,25 @@ test "a study gets its card and its number only from its bridge" {
   open_screen(tab, "Studio")
   for button in ["Abandon", "Discard it"] { tab.click(button) }
   measure_study(tab, "Plum", [4, -4, 2, -2, 0, 0], :green_to_red)
-  expect study_titles(tab) == ["Study 1"] and tab.is_visible("Nothing is measured yet.")
+  expect study_titles(tab) == ["Study 1"] and tab.is_visible(no_plates)
   expect tab.texts(css("#study-1 :is(header p, .ticks, .verdict, .advice)")) == [
     "Green to red",
     "10 steps greener true 10 steps redder",
     "No effect to claim here.",
     "These matches give no reason to change your paint.",
   ]
+}
+
+test "with no plate measured, the headline says whether a study is kept" {
+  tab = open_tab("/")
+  measure(tab, :first_look, [8])
+  keep_study(tab, "Ochre", eight_lighter)
+
+  // Its card stays while the same colors are measured again.
+  tab.click("Measure this study")
+  expect study_titles(tab) == ["Study 1"] and tab.texts(css("h2")) == [no_plates]
+  for button in ["Remove Study 1", "Remove it"] { tab.click(button) }
+  expect tab.texts(css(".summary h2")) == ["Nothing is measured yet."]
 }
 
 test "the charts' shared axis has room for a study's misses" {
