@@ -14,8 +14,9 @@ pub type Notebook { pub readonly runs: List<Run> }
         and @runs[i].has_same_deal((old self).runs[i])
     }
   }
-  // Until its answer has been shown, nothing takes a plate's deal or its matches away.
-  claim every method {
+  // Until its answer has been shown, nothing takes a plate's deal away, and only the reader's own
+  // "Take back" takes a match.
+  claim every method except [take_back] {
     every i, earlier in (old self).runs {
       earlier.is_bridged
         or (@runs[i].has_same_deal(earlier) and @runs[i].submitted.starts_with(earlier.submitted))
@@ -55,6 +56,22 @@ pub fn Notebook.submit(edit self, seen: Run, notch: Notch) {
   }
 
   if @run(seen.plate) == seen { @runs[Int(seen.plate)].submit(notch) }
+}
+
+// If another tab has changed the run since `seen`, its latest match may not be the one that she
+// meant, so nothing happens.
+pub fn Notebook.take_back(edit self, seen: Run) {
+  claim if old @run(seen.plate) == seen and seen.can_take_back() {
+    @run(seen.plate).submitted == seen.submitted[..seen.submitted.size - 1]
+  } else {
+    identical(self, old self)
+  }
+
+  claim every plate: Plate {
+    plate == seen.plate or identical(@run(plate), (old self).run(plate))
+  }
+
+  if @run(seen.plate) == seen { @runs[Int(seen.plate)].take_back() }
 }
 
 pub fn Notebook.lay_bridge(edit self, plate: Plate) {

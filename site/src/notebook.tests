@@ -6,6 +6,25 @@ test "a match that's submitted twice counts once" {
   expect notebook.run(:stripes).submitted == [30]
 }
 
+test "taking back goes one match at a time, and leaves the notebook as it was before each" {
+  var notebook = Notebook(1), earlier = List<Notebook>()
+  notebook.submit(copy notebook.run(:stripes), 30)
+  for notch in [10, 76, 0, 40, 40] {
+    earlier.push(notebook)
+    notebook.submit(copy notebook.run(:shadow), notch)
+  }
+
+  for expected in reverse earlier {
+    // The second press is from a tab that has fallen behind.
+    seen = copy notebook.run(:shadow)
+    for _ in 0..2 { notebook.take_back(seen) }
+    expect notebook == expected
+  }
+
+  notebook.take_back(copy notebook.run(:shadow))
+  expect notebook == earlier[0]
+}
+
 test "a plate is finished by its bridge, until it's dealt again" {
   var notebook = Notebook(1)
   for plate in Plate.all {

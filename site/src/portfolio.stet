@@ -18,8 +18,9 @@ pub type Portfolio { pub readonly open: StudyRun?, pub readonly kept: List<Kept>
   claim every method { @next_number >= (old self).next_number }
   // A kept study never changes, and only removing it takes it away.
   claim every method except [remove] { @kept.starts_with((old self).kept) }
-  // Only abandoning an unbridged measurement takes away its colors, its sliders or its matches.
-  claim every method except [abandon] {
+  // Only abandoning an unbridged measurement takes away its colors or its sliders, and only that
+  // or "Take back" takes a match.
+  claim every method except [abandon, take_back] {
     if (old self).open is some(earlier) and not earlier.is_bridged {
       @open is some(now)
         and now.has_same_deal(earlier)
@@ -48,6 +49,19 @@ pub fn Portfolio.submit(edit self, seen: StudyRun, notch: Notch) {
   }
 
   if edit @open is some(study) and study == seen { study.submit(notch) }
+}
+
+pub fn Portfolio.take_back(edit self, seen: StudyRun) {
+  claim identical(self, Portfolio { ..old self, open: @open })
+  claim if old @open == seen and seen.can_take_back() {
+    @open is some(now)
+      and now.has_same_deal(seen)
+      and now.submitted == seen.submitted[..seen.submitted.size - 1]
+  } else {
+    identical(self, old self)
+  }
+
+  if edit @open is some(study) and study == seen { study.take_back() }
 }
 
 pub fn Portfolio.lay_bridge(edit self, seen: StudyRun) {

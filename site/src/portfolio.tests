@@ -26,6 +26,27 @@ test "a match or a bridge that comes twice counts once, and an early bridge not 
   expect portfolio.kept.size == 1 and portfolio.kept[0].run.submitted == [30, 30, 30, 30, 30, 30]
 }
 
+test "taking back goes one match at a time, and leaves the portfolio as it was before each" {
+  var portfolio = Portfolio(), earlier = List<Portfolio>()
+  finish(edit portfolio, "#93a061")
+  portfolio.close(on_show(portfolio))
+  portfolio.begin(deal("#b98a3e"))
+  for notch in [10, 44, 0, 30, 30] {
+    earlier.push(portfolio)
+    portfolio.submit(on_show(portfolio), notch)
+  }
+
+  for expected in reverse earlier {
+    // The second press is from a tab that has fallen behind.
+    seen = on_show(portfolio)
+    for _ in 0..2 { portfolio.take_back(seen) }
+    expect portfolio == expected
+  }
+
+  portfolio.take_back(on_show(portfolio))
+  expect portfolio == earlier[0]
+}
+
 test "a tab that has fallen behind can't replace, close or abandon a newer measurement" {
   var portfolio = Portfolio()
   finish(edit portfolio, "#b98a3e")

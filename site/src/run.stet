@@ -111,6 +111,19 @@ pub fn Run.submit(edit self, notch: Notch) {
   if not @is_complete() { @submitted.push(notch) }
 }
 
+pub fn Run.can_take_back(self) -> Bool { not @submitted.is_empty() and not @is_complete() }
+
+pub fn Run.take_back(edit self) {
+  claim identical(self, Run { ..old self, submitted: @submitted })
+  claim if old @can_take_back() {
+    @submitted == (old @submitted)[..old @submitted.size - 1]
+  } else {
+    identical(self, old self)
+  }
+
+  if @can_take_back() { _ = @submitted.pop() }
+}
+
 // The repeats share a reference, so the answer to one would be the answer to all. This is empty
 // until the last is in.
 pub fn Run.matches(self) -> List<Match> {

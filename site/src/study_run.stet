@@ -144,6 +144,19 @@ pub fn StudyRun.submit(edit self, notch: Notch) {
   if not @is_complete() { @submitted.push(notch) }
 }
 
+pub fn StudyRun.can_take_back(self) -> Bool { not @submitted.is_empty() and not @is_complete() }
+
+pub fn StudyRun.take_back(edit self) {
+  claim identical(self, StudyRun { ..old self, submitted: @submitted })
+  claim if old @can_take_back() {
+    @submitted == (old @submitted)[..old @submitted.size - 1]
+  } else {
+    identical(self, old self)
+  }
+
+  if @can_take_back() { _ = @submitted.pop() }
+}
+
 // This is empty until the sixth match is in.
 pub fn StudyRun.matches(self) -> List<Match> {
   claim result.size == if @submitted.size < 6 { 0 } else { 6 }
