@@ -74,7 +74,7 @@ view PlateScreen(plate: Plate) {
 
   <p class="plate-name">{plate.title}</p>
   if run.question() is some(question) {
-    <Matching setup={Setup.of(run)} question={question} on.submit={session.submit(run, value)}>
+    <Matching setup={Setup.of(run)} question={question} on.submit={session.submit(run, value)} on.take_back={session.take_back(run)}>
       view lead() {
         <h2>{essays.headline(plate)}</h2>
         <p>{essays.invitation(plate)}</p>

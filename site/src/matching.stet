@@ -5,12 +5,14 @@ import ./picture { Picture }
 import ./plate { is_swapped }
 import ./run { Notch, Question }
 import ./setup { Setup }
+import ./take_back { TakeBack }
 
 // `lead` is the words before the picture, and `way_out` comes after all the rest.
 pub view Matching(
   setup: Setup,
   question: Question,
   on.submit: Notch,
+  on.take_back,
   lead: view(),
   way_out: view() = view() {},
 ) {
@@ -33,6 +35,7 @@ pub view Matching(
           is_replaced={setup.reference != @first_reference}
         />
       }
+      if question.index > 0 { <TakeBack on.press={on.take_back()}/> }
       <p class="aside">
         "Go by how it looks. If you correct for a trick that you expect, you'll measure your guess and not your eye."
       </p>

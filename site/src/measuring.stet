@@ -17,6 +17,7 @@ pub view Measuring(study: StudyRun) {
       setup={Setup.of_study(study)}
       question={question}
       on.submit={session.submit_to_study(study, value)}
+      on.take_back={session.take_back_from_study(study)}
     >
       view lead() {
         <h2>"How far do your own colors move you?"</h2>

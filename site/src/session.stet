@@ -63,6 +63,8 @@ pub fn submit(seen: Run, notch: Notch) {
   replace_what_is_unreadable()
 }
 
+pub fn take_back(seen: Run) { @store.change(it => it.take_back(seen)) }
+
 pub fn lay_bridge(plate: Plate) { @store.change(it => it.lay_bridge(plate)) }
 
 pub action try_again(seen: Run) {
@@ -81,6 +83,8 @@ pub fn submit_to_study(seen: StudyRun, notch: Notch) {
   @portfolio_store.change(it => it.submit(seen, notch))
   replace_what_is_unreadable()
 }
+
+pub fn take_back_from_study(seen: StudyRun) { @portfolio_store.change(it => it.take_back(seen)) }
 
 pub fn bridge_study(seen: StudyRun) { @portfolio_store.change(it => it.lay_bridge(seen)) }
 

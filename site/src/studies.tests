@@ -15,7 +15,7 @@ fn study_titles(tab: BrowserTab) -> List<Text> {
   tab.texts(css("article h3"))[4..]
 }
 
-fn csv_rows(tab: BrowserTab) -> List<Text> {
+pub fn csv_rows(tab: BrowserTab) -> List<Text> {
   for control in ["Every match, with its colors", "Download as CSV"] { tab.click(control) }
   text = tab.downloads()[0].text()
   text.lines()[1..].map(line => Text(line))
@@ -183,7 +183,7 @@ test "a browser that can't save still measures a study, whatever it couldn't rea
 }
 
 // The page saved this before it could measure studies.
-const earlier_notebook = [
+pub const earlier_notebook = [
   `{"runs":[{"plate":"first_look","reference":47,"trials":[{"lowest":2,"start":6}],"submitted":[],`,
   `"is_bridged":false},{"plate":"light_and_dark","reference":53,"trials":[{"lowest":5,"start":4},`,
   `{"lowest":2,"start":8},{"lowest":12,"start":66},{"lowest":10,"start":71},`,
