@@ -74,7 +74,12 @@ view PlateScreen(plate: Plate) {
 
   <p class="plate-name">{plate.title}</p>
   if run.question() is some(question) {
-    <Matching setup={Setup.of(run)} question={question} on.submit={session.submit(run, value)} on.take_back={session.take_back(run)}>
+    <Matching
+      setup={Setup.of(run)}
+      question={question}
+      on.submit={session.submit(run, value)}
+      on.take_back={session.take_back(run)}
+    >
       view lead() {
         <h2>{essays.headline(plate)}</h2>
         <p>{essays.invitation(plate)}</p>
@@ -87,6 +92,9 @@ view PlateScreen(plate: Plate) {
       matches={run.matches()}
       finding={Finding.of(plate, run.matches())}
       is_bridged={run.is_bridged}
+      can_take_back={run.can_take_back()}
+      on.take_back={session.take_back(run)}
+      on.draw_out={session.draw_out_bridge(plate)}
       on.bridge={session.lay_bridge(plate)}
     >
       view ending() {

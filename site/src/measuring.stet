@@ -35,6 +35,9 @@ pub view Measuring(study: StudyRun) {
       matches={study.matches()}
       finding={Finding.of_study(study)}
       is_bridged={study.is_bridged}
+      can_take_back={study.can_take_back()}
+      on.take_back={session.take_back_from_study(study)}
+      on.draw_out={session.draw_out_study_bridge(study)}
       on.bridge={session.bridge_study(study)}
     >
       view ending() { <Ending study={study}/> }

@@ -74,6 +74,17 @@ pub fn Notebook.take_back(edit self, seen: Run) {
   if @run(seen.plate) == seen { @runs[Int(seen.plate)].take_back() }
 }
 
+pub fn Notebook.draw_out_bridge(edit self, plate: Plate) {
+  claim not @run(plate).is_bridge_unseen
+  claim @run(plate).submitted == (old self).run(plate).submitted
+  claim @run(plate).is_bridged == (old self).run(plate).is_bridged
+  claim every other: Plate {
+    other == plate or identical(@run(other), (old self).run(other))
+  }
+
+  @runs[Int(plate)].draw_out_bridge()
+}
+
 pub fn Notebook.lay_bridge(edit self, plate: Plate) {
   claim @run(plate).is_bridged == (old self).run(plate).is_complete()
   claim @run(plate).submitted == (old self).run(plate).submitted

@@ -9,7 +9,7 @@ test "a match that's submitted twice counts once" {
 test "taking back goes one match at a time, and leaves the notebook as it was before each" {
   var notebook = Notebook(1), earlier = List<Notebook>()
   notebook.submit(copy notebook.run(:stripes), 30)
-  for notch in [10, 76, 0, 40, 40] {
+  for notch in [10, 76, 0, 40, 40, 25] {
     earlier.push(notebook)
     notebook.submit(copy notebook.run(:shadow), notch)
   }

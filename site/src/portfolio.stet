@@ -64,6 +64,17 @@ pub fn Portfolio.take_back(edit self, seen: StudyRun) {
   if edit @open is some(study) and study == seen { study.take_back() }
 }
 
+pub fn Portfolio.draw_out_bridge(edit self, seen: StudyRun) {
+  claim identical(self, Portfolio { ..old self, open: @open })
+  claim if old @open == seen {
+    @open is some(now) and not now.is_bridge_unseen and now.is_bridged == seen.is_bridged
+  } else {
+    identical(self, old self)
+  }
+
+  if edit @open is some(study) and study == seen { study.draw_out_bridge() }
+}
+
 pub fn Portfolio.lay_bridge(edit self, seen: StudyRun) {
   claim if old @open == seen and seen.is_complete() and not seen.is_bridged {
     @open is some(now)

@@ -31,7 +31,7 @@ test "taking back goes one match at a time, and leaves the portfolio as it was b
   finish(edit portfolio, "#93a061")
   portfolio.close(on_show(portfolio))
   portfolio.begin(deal("#b98a3e"))
-  for notch in [10, 44, 0, 30, 30] {
+  for notch in [10, 44, 0, 30, 30, 25] {
     earlier.push(portfolio)
     portfolio.submit(on_show(portfolio), notch)
   }

@@ -6,7 +6,12 @@ import ./patch_labels { PatchLabels }
 import ./picture { Picture }
 import ./run { Match }
 import ./setup { Setup }
+import ./take_back { TakeBack }
 import ./tally { Tally }
+
+// The knob has the focus straight after the last match, so a stray arrow key moves it. Up to this
+// reach, that doesn't draw the bridge out.
+const nudge = 5
 
 // `ending` follows the finding, and `way_out` is there until the bridge is laid.
 pub view Reveal(
@@ -14,12 +19,22 @@ pub view Reveal(
   matches: [Match],
   finding: Finding,
   is_bridged: Bool,
+  can_take_back: Bool,
+  on.take_back,
+  on.draw_out,
   on.bridge,
   ending: view(),
   way_out: view() = view() {},
 ) {
   <div class="spread">
-    <Bench setup={setup} matches={matches} is_bridged={is_bridged} on.bridge={on.bridge()}/>
+    <Bench
+      setup={setup}
+      matches={matches}
+      is_bridged={is_bridged}
+      can_take_back={can_take_back}
+      on.draw_out={on.draw_out()}
+      on.bridge={on.bridge()}
+    />
     <section class="prose lead" aria-live="polite">
       if is_bridged {
         <h2>{finding.headline}</h2>
@@ -31,6 +46,10 @@ pub view Reveal(
           "It's a strip of the reference's own paint, one flat color from end to end. "
           "If your match is true, it will join your patch without a seam."
         </p>
+        if can_take_back {
+          <TakeBack on.press={on.take_back()}/>
+          <p class="aside">"Once you move the bridge, your matches stand."</p>
+        }
         way_out()
       }
     </section>
@@ -52,7 +71,14 @@ pub view Reveal(
   </div>
 }
 
-view Bench(setup: Setup, matches: [Match], is_bridged: Bool, on.bridge) {
+view Bench(
+  setup: Setup,
+  matches: [Match],
+  is_bridged: Bool,
+  can_take_back: Bool,
+  on.draw_out,
+  on.bridge,
+) {
   // The last match comes first, since it's the one that the reader was just looking at.
   var shown = setup.match_count - 1
   var reach = if is_bridged { 100 } else { 0 }
@@ -62,7 +88,11 @@ view Bench(setup: Setup, matches: [Match], is_bridged: Bool, on.bridge) {
   fn pull_bridge(to: Int) {
     @reach = to
     has_landed = to >= setup.scene.layout.joining_reach
-    if has_landed and not is_bridged { on.bridge() }
+    if has_landed and not is_bridged {
+      on.bridge()
+    } else if to > nudge and can_take_back {
+      on.draw_out()
+    }
   }
 
   made = matches.get(@shown) else return
@@ -77,7 +107,7 @@ view Bench(setup: Setup, matches: [Match], is_bridged: Bool, on.bridge) {
           is_swapped={made.is_swapped}
           left={left}
           right={right}
-          reach={@reach}
+          reach={if can_take_back { 0 } else { @reach }}
           fade={@fade}
         />
       </BridgeHandle>

@@ -21,10 +21,14 @@ pub type Run {
   trials: List<Trial>,
   pub readonly submitted: List<Notch> = [],
   pub readonly is_bridged: Bool = false,
+  // True from the last match until the bridge is first drawn out. The page didn't always save this,
+  // and where it didn't, she may have had a look.
+  pub readonly is_bridge_unseen: Bool = false,
 }
   claim @trials.size == @plate.match_count
   claim @submitted.size <= @trials.size
   claim if @is_bridged { @submitted.size == @trials.size }
+  claim if @is_bridge_unseen { @submitted.size == @trials.size and not @is_bridged }
 
 pub Run is Json
 
@@ -101,27 +105,40 @@ pub fn Question.level_at(self, notch: Notch) -> Level {
 pub fn Run.submit(edit self, notch: Notch) {
   // Submitting is what swaps the surroundings, and it leaves the reference's color as it was.
   claim @reference_color() == old @reference_color()
-  claim identical(self, Run { ..old self, submitted: @submitted })
+  claim identical(self, Run {
+    ..old self,
+    submitted: @submitted,
+    is_bridge_unseen: @is_bridge_unseen,
+  })
+
   claim if old @is_complete() {
     identical(self, old self)
   } else {
-    @submitted == old @submitted + [notch]
+    @submitted == old @submitted + [notch] and @can_take_back()
   }
 
-  if not @is_complete() { @submitted.push(notch) }
+  if @is_complete() { return }
+  @submitted.push(notch)
+  @is_bridge_unseen = @is_complete()
 }
 
-pub fn Run.can_take_back(self) -> Bool { not @submitted.is_empty() and not @is_complete() }
+// Even a bridge that stops short carries the reference's paint up to her patch. A match that was
+// made after that would be made knowing the answer.
+pub fn Run.can_take_back(self) -> Bool {
+  if @is_complete() { @is_bridge_unseen } else { not @submitted.is_empty() }
+}
 
 pub fn Run.take_back(edit self) {
-  claim identical(self, Run { ..old self, submitted: @submitted })
+  claim identical(self, Run { ..old self, submitted: @submitted, is_bridge_unseen: false })
   claim if old @can_take_back() {
     @submitted == (old @submitted)[..old @submitted.size - 1]
   } else {
     identical(self, old self)
   }
 
-  if @can_take_back() { _ = @submitted.pop() }
+  if not @can_take_back() { return }
+  @is_bridge_unseen = false
+  _ = @submitted.pop()
 }
 
 // The repeats share a reference, so the answer to one would be the answer to all. This is empty
@@ -143,10 +160,17 @@ pub fn Run.matches(self) -> List<Match> {
   })
 }
 
+pub fn Run.draw_out_bridge(edit self) {
+  claim identical(self, Run { ..old self, is_bridge_unseen: false })
+
+  @is_bridge_unseen = false
+}
+
 pub fn Run.lay_bridge(edit self) {
   claim @reference_color() == old @reference_color()
-  claim identical(self, Run { ..old self, is_bridged: old @is_complete() })
+  claim identical(self, Run { ..old self, is_bridged: old @is_complete(), is_bridge_unseen: false })
 
+  @draw_out_bridge()
   @is_bridged = @is_complete()
 }
 

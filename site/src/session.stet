@@ -65,6 +65,8 @@ pub fn submit(seen: Run, notch: Notch) {
 
 pub fn take_back(seen: Run) { @store.change(it => it.take_back(seen)) }
 
+pub fn draw_out_bridge(plate: Plate) { @store.change(it => it.draw_out_bridge(plate)) }
+
 pub fn lay_bridge(plate: Plate) { @store.change(it => it.lay_bridge(plate)) }
 
 pub action try_again(seen: Run) {
@@ -85,6 +87,10 @@ pub fn submit_to_study(seen: StudyRun, notch: Notch) {
 }
 
 pub fn take_back_from_study(seen: StudyRun) { @portfolio_store.change(it => it.take_back(seen)) }
+
+pub fn draw_out_study_bridge(seen: StudyRun) {
+  @portfolio_store.change(it => it.draw_out_bridge(seen))
+}
 
 pub fn bridge_study(seen: StudyRun) { @portfolio_store.change(it => it.lay_bridge(seen)) }
 

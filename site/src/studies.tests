@@ -10,7 +10,7 @@ with test_tabs
 const eight_lighter = [9, -7, 8, -8, 7, -9]
 const no_plates = "None of the four plates is measured yet."
 
-fn study_titles(tab: BrowserTab) -> List<Text> {
+pub fn study_titles(tab: BrowserTab) -> List<Text> {
   open_screen(tab, "Your results")
   tab.texts(css("article h3"))[4..]
 }

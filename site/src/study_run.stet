@@ -23,10 +23,13 @@ pub type StudyRun {
   sliders: List<Slider>,
   pub readonly submitted: List<Notch> = [],
   pub readonly is_bridged: Bool = false,
+  // As in a plate's run.
+  pub readonly is_bridge_unseen: Bool = false,
 }
   claim @sliders.size == match_count and @submitted.size <= match_count
   claim every i in 0..@submitted.size { @submitted[i] <= @sliders[i].below + @sliders[i].above }
   claim if @is_bridged { @submitted.size == match_count }
+  claim if @is_bridge_unseen { @submitted.size == match_count and not @is_bridged }
   // A measurement keeps exactly the colors that the reader chose.
   claim every method { @has_same_deal(old self) }
 
@@ -134,27 +137,38 @@ pub fn StudyRun.question(self) -> Question? {
 
 pub fn StudyRun.submit(edit self, notch: Notch) {
   require if @question() is some(asked) { notch <= asked.last }
-  claim identical(self, StudyRun { ..old self, submitted: @submitted })
+  claim identical(self, StudyRun {
+    ..old self,
+    submitted: @submitted,
+    is_bridge_unseen: @is_bridge_unseen,
+  })
+
   claim if old @is_complete() {
     identical(self, old self)
   } else {
-    @submitted == old @submitted + [notch]
+    @submitted == old @submitted + [notch] and @can_take_back()
   }
 
-  if not @is_complete() { @submitted.push(notch) }
+  if @is_complete() { return }
+  @submitted.push(notch)
+  @is_bridge_unseen = @is_complete()
 }
 
-pub fn StudyRun.can_take_back(self) -> Bool { not @submitted.is_empty() and not @is_complete() }
+pub fn StudyRun.can_take_back(self) -> Bool {
+  if @is_complete() { @is_bridge_unseen } else { not @submitted.is_empty() }
+}
 
 pub fn StudyRun.take_back(edit self) {
-  claim identical(self, StudyRun { ..old self, submitted: @submitted })
+  claim identical(self, StudyRun { ..old self, submitted: @submitted, is_bridge_unseen: false })
   claim if old @can_take_back() {
     @submitted == (old @submitted)[..old @submitted.size - 1]
   } else {
     identical(self, old self)
   }
 
-  if @can_take_back() { _ = @submitted.pop() }
+  if not @can_take_back() { return }
+  @is_bridge_unseen = false
+  _ = @submitted.pop()
 }
 
 // This is empty until the sixth match is in.
@@ -178,8 +192,19 @@ pub fn StudyRun.matches(self) -> List<Match> {
   })
 }
 
-pub fn StudyRun.lay_bridge(edit self) {
-  claim identical(self, StudyRun { ..old self, is_bridged: old @is_complete() })
+pub fn StudyRun.draw_out_bridge(edit self) {
+  claim identical(self, StudyRun { ..old self, is_bridge_unseen: false })
 
+  @is_bridge_unseen = false
+}
+
+pub fn StudyRun.lay_bridge(edit self) {
+  claim identical(self, StudyRun {
+    ..old self,
+    is_bridged: old @is_complete(),
+    is_bridge_unseen: false,
+  })
+
+  @draw_out_bridge()
   @is_bridged = @is_complete()
 }

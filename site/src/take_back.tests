@@ -1,7 +1,7 @@
 import test_tabs { BrowserTab, css, open_tab }
 import ./pixels { grown }
 import ./reader { begin_study, fill, measure, open_screen, submit_misses, submit_to_study }
-import ./studies { csv_rows, earlier_notebook }
+import ./studies { csv_rows, earlier_notebook, study_titles }
 
 with test_tabs
 
@@ -131,4 +131,149 @@ test "on a phone the button keeps clear of the others, and moves nothing" {
 
   tab.tap("Take back")
   expect tab.is_visible("Match 1 of 6.")
+}
+
+test "a study's last match is taken back, and uses up no number" {
+  tab = open_tab("/")
+  begin_study(tab, "Ochre")
+  submit_to_study(tab, [9, -7, 8, -8, 7])
+  sixth = on_show(tab)
+  submit_to_study(tab, [14])
+  tab.click("Take back")
+  expect tab.is_visible("Match 6 of 6.") and on_show(tab) == sixth and tab.is_focused("Your patch")
+  expect fill(tab, ".left-patch") == "#b98a3eff" and fill(tab, ".left-ground") == "#f7a41dff"
+  submit_to_study(tab, [-9])
+  tab.type("Bridge", "100")
+  expect tab.texts(css("h2, .advice")) == [
+    "Your colors moved you 8.0 steps.",
+    "To look like #b98a3e on #2f7fa6, use #d09f52 on #f7a41d.",
+  ]
+  expect study_titles(tab) == ["Study 1"]
+}
+
+test "the first look's only match is taken back" {
+  tab = open_tab("/")
+  first = on_show(tab)
+  submit_misses(tab, :first_look, [-15])
+  tab.click("Take back")
+  expect tab.is_focused("Your patch") and not tab.is_visible("Take back")
+  tab.reload()
+  expect on_show(tab) == first
+  measure(tab, :first_look, [8])
+  expect tab.is_visible("Yours is 8 steps lighter.")
+  open_screen(tab, "Your results")
+  expect csv_rows(tab).size == 1 and tab.count(css("tbody tr")) == 1
+}
+
+// Makes every match of "Stripes", or of a study in the "Studio".
+fn make_six(tab: BrowserTab, title: Str) {
+  if title == "Studio" { begin_study(tab, "Coral") } else { open_screen(tab, title) }
+  for _ in 0..6 {
+    for button in ["lighter", "They look the same"] { tab.click(button) }
+  }
+}
+
+test "once a bridge has been drawn out, however far, no tab can take a match back" {
+  set_time_limit(120s)
+  (title, reach) = (each("Stripes", "Studio"), each("6", "79", "100"))
+  (one, other) = (open_tab("/"), open_tab("/"))
+  make_six(one, title)
+  other.reload()
+  open_screen(other, title)
+  expect one.is_visible("Take back") and other.is_visible("Take back")
+  one.type("Bridge", reach)
+  expect one.count(css(".bridge")) == 1
+  one.type("Bridge", "0")
+  expect not one.is_visible("Take back") and not other.is_visible("Take back")
+  one.reload()
+  open_screen(one, title)
+  expect not one.is_visible("Take back")
+  one.type("Bridge", "100")
+  expect one.count(css(".chart")) == 1
+}
+
+test "a stray key on the knob draws no bridge, and the last match can still be taken back" {
+  tab = open_tab("/")
+  make_six(tab, each("Stripes", "Studio"))
+  for _ in 0..5 { tab.press("right") }
+  expect tab.value("Bridge") == "5" and tab.count(css(".bridge")) == 0
+  for number in [6, 5] {
+    tab.click("Take back")
+    expect tab.is_visible("Match {number} of 6.")
+  }
+}
+
+test "a tab that had the bridge out doesn't draw it over matches that can be taken back" {
+  tab = open_tab("/")
+  make_six(tab, "Stripes")
+  unseen = tab.stored(:local, "notebook")
+  tab.type("Bridge", "70")
+  tab.store(:local, "notebook", unseen)
+  expect tab.is_visible("Take back") and tab.count(css(".bridge")) == 0
+}
+
+test "six matches that were saved with no word of their bridge stand, and can be bridged" {
+  tab = open_tab("/")
+  tab.store(:local, "notebook", earlier_notebook.replace(`"is_bridged":true`, `"is_bridged":false`))
+  tab.reload()
+  open_screen(tab, "Shadow")
+  expect not tab.is_visible("Take back")
+  tab.type("Bridge", "100")
+  expect tab.is_visible("The shadow moved you 13.0 steps.")
+}
+
+// The page saved this before there was a "Take back".
+const earlier_portfolio = [
+  `{"open":{"scene":{"layout":"grounds","first":"#2f7fa6ff","second":"#f7a41dff"},`,
+  `"paint":"#b98a3eff","axis":"lightness","sliders":[{"below":30,"above":30,"start":5},`,
+  `{"below":25,"above":35,"start":7},{"below":28,"above":31,"start":55},`,
+  `{"below":33,"above":24,"start":50},{"below":24,"above":36,"start":3},`,
+  `{"below":29,"above":27,"start":9}],"submitted":[39,18,0],"is_bridged":false},`,
+  `"kept":[],"next_number":3}`,
+].join("")
+
+test "a measurement that was saved before there was a button can have its slip taken back" {
+  tab = open_tab("/")
+  tab.store(:local, "portfolio", earlier_portfolio)
+  tab.reload()
+  open_screen(tab, "Studio")
+  tab.click("Take back")
+  expect tab.is_visible("Match 3 of 6.") and tab.value("Your patch") == "55"
+  submit_to_study(tab, [8, -8, 7, -9])
+  tab.type("Bridge", "100")
+  expect tab.is_visible("Your colors moved you 8.0 steps.") and study_titles(tab) == ["Study 3"]
+}
+
+test "a mouse draws a study's bridge out and lands it in one drag" {
+  tab = open_tab("/")
+  make_six(tab, "Studio")
+  stage = tab.bounding_box(css(".stage"))
+  tab.point_at(css(".stage"), 0.25 * stage.width, 0.5 * stage.height)
+  tab.pointer_down()
+  for across in [0.5, 0.75] {
+    tab.point_at(css(".stage"), across * stage.width, 0.5 * stage.height)
+  }
+
+  tab.pointer_up()
+  expect tab.count(css(".chart")) == 1
+}
+
+test "two quick presses take back two matches" {
+  tab = open_tab("/")
+  submit_misses(tab, :stripes, [5, -5, 5])
+  tab.double_click("Take back")
+  expect tab.is_visible("Match 2 of 6.")
+}
+
+test "a double click on the last match doesn't take it back, though the button lands under it" {
+  tab = open_tab("/")
+  tab.resize(390, 600)
+  submit_misses(tab, :stripes, [5, -5, 5, -5, 5])
+  tab.click("lighter")
+  submit = "They look the same"
+  tab.scroll_by(css(".progress"), 0.0, tab.bounding_box(submit).y - 490.0)
+  tab.point_at(submit, 40.0, 22.0)
+  pressed = tab.bounding_box(submit)
+  tab.double_click(submit)
+  expect tab.is_visible("Bridge") and tab.bounding_box("Take back").y.is_near(pressed.y, 20.0)
 }
