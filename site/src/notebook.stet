@@ -22,6 +22,14 @@ pub type Notebook { pub readonly runs: List<Run> }
         or (@runs[i].has_same_deal(earlier) and @runs[i].submitted.starts_with(earlier.submitted))
     }
   }
+  // Once she may have seen a plate's answer, its matches stand until it's dealt again.
+  claim every method except [deal_again] {
+    every i, earlier in (old self).runs {
+      if earlier.is_complete() and not earlier.is_bridge_unseen {
+        @runs[i].submitted == earlier.submitted and not @runs[i].is_bridge_unseen
+      }
+    }
+  }
 
 pub Notebook is Json
 

@@ -27,6 +27,14 @@ pub type Portfolio { pub readonly open: StudyRun?, pub readonly kept: List<Kept>
         and now.submitted.starts_with(earlier.submitted)
     }
   }
+  // Once she may have seen a measurement's answer, its matches stand for as long as it's open.
+  claim every method {
+    if (old self).open is some(earlier) and earlier.is_complete() and not earlier.is_bridge_unseen {
+      if @open is some(now) {
+        now.submitted == earlier.submitted and not now.is_bridge_unseen
+      }
+    }
+  }
 
 pub Portfolio is Json
 

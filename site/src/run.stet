@@ -125,6 +125,14 @@ pub fn Run.submit(edit self, notch: Notch) {
 // Even a bridge that stops short carries the reference's paint up to her patch. A match that was
 // made after that would be made knowing the answer.
 pub fn Run.can_take_back(self) -> Bool {
+  claim if @question() is some(asked) {
+    result == (asked.index > 0)
+  } else {
+    result == @is_bridge_unseen
+  }
+
+  claim if @is_bridged { not result }
+
   if @is_complete() { @is_bridge_unseen } else { not @submitted.is_empty() }
 }
 
@@ -196,4 +204,18 @@ pub proof fn a_match_is_filed_as_it_was_asked(run: Run, done: Run) {
       and made.is_swapped == is_swapped(asked.index)
       and made.reference == run.reference
   }
+}
+
+// Whichever match she slips on, taking it back leaves the run just as it was. So she's asked the
+// same question, and her results are what they'd have been.
+pub proof fn a_slip_leaves_no_trace(run: Run, slip: Notch) {
+  require run.question() is not none
+  claim identical(slipped_and_taken_back(run, slip), run)
+}
+
+spec fn slipped_and_taken_back(run: Run, slip: Notch) -> Run {
+  var later = run
+  later.submit(slip)
+  later.take_back()
+  later
 }

@@ -155,6 +155,14 @@ pub fn StudyRun.submit(edit self, notch: Notch) {
 }
 
 pub fn StudyRun.can_take_back(self) -> Bool {
+  claim if @question() is some(asked) {
+    result == (asked.index > 0)
+  } else {
+    result == @is_bridge_unseen
+  }
+
+  claim if @is_bridged { not result }
+
   if @is_complete() { @is_bridge_unseen } else { not @submitted.is_empty() }
 }
 
@@ -207,4 +215,17 @@ pub fn StudyRun.lay_bridge(edit self) {
 
   @draw_out_bridge()
   @is_bridged = @is_complete()
+}
+
+// Whichever match she slips on, taking it back leaves the measurement just as it was.
+pub proof fn a_slip_leaves_no_trace_in_a_study(study: StudyRun, slip: Notch) {
+  require study.question() is some(asked) and slip <= asked.last
+  claim identical(slipped_and_taken_back(study, slip), study)
+}
+
+spec fn slipped_and_taken_back(study: StudyRun, slip: Notch) -> StudyRun {
+  var later = study
+  later.submit(slip)
+  later.take_back()
+  later
 }
