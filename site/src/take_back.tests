@@ -1,6 +1,8 @@
 import test_tabs { BrowserTab, css, open_tab }
 import ./pixels { grown }
-import ./reader { begin_study, fill, measure, open_screen, submit_misses, submit_to_study }
+import ./reader {
+  begin_study, fill, keep_study, measure, open_screen, submit_misses, submit_to_study,
+}
 import ./studies { csv_rows, earlier_notebook, study_titles }
 
 with test_tabs
@@ -163,6 +165,27 @@ test "the first look's only match is taken back" {
   expect tab.is_visible("Yours is 8 steps lighter.")
   open_screen(tab, "Your results")
   expect csv_rows(tab).size == 1 and tab.count(css("tbody tr")) == 1
+}
+
+test "two tabs take turns at a study's matches, and spare a kept study and a plate" {
+  (one, other) = (open_tab("/"), open_tab("/"))
+  submit_misses(one, :stripes, [5])
+  keep_study(one, "Moss", [9, -7, 8, -8, 7, -9])
+  open_screen(other, "Your results")
+  results = other.screen()
+  begin_study(one, "Ochre")
+  submit_to_study(one, [9, -7, 8, -8, 7, 14])
+  open_screen(other, "Studio")
+  for (tab, number) in [(other, 6), (one, 5), (other, 4)] {
+    tab.click("Take back")
+    expect one.is_visible("Match {number} of 6.") and on_show(one)[..3] == on_show(other)[..3]
+  }
+
+  other.reload()
+  open_screen(other, "Studio")
+  expect other.is_visible("Match 4 of 6.")
+  open_screen(other, "Your results")
+  expect other.screen() == results
 }
 
 // Makes every match of "Stripes", or of a study in the "Studio".
