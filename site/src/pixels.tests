@@ -2,10 +2,7 @@
 // After a failure, the last pictures that the test took are in tmp/screenshots.
 import test_tabs { BoundingBox, BrowserTab, browser_only, css, open_tab }
 import ./plate { Plate }
-import ./reader {
-  adjust, fill, finish_every_plate, open_screen, open_with_reference, submit_misses,
-}
-import ./scene { Layout }
+import ./reader { adjust, fill, finish_every_plate, open_screen }
 
 pub port Screenshots {
   // Each color, such as "#0a141e", that's in one of the boxes `inside` and none of those `outside`.
@@ -32,7 +29,7 @@ pub fn grown(box: BoundingBox, across: F64, down: F64) -> BoundingBox {
 }
 
 // A patch without its outermost pixels, which are smoothed into their surroundings.
-fn body_of(tab: BrowserTab, patch: Str) -> List<BoundingBox> {
+pub fn body_of(tab: BrowserTab, patch: Str) -> List<BoundingBox> {
   if tab.count(css("{patch} polygon")) == 1 { return rows_of_tile(tab, "{patch} polygon") }
   boxes(tab, "{patch} rect").map(box => grown(box, -1.0, -1.0))
 }
@@ -148,49 +145,4 @@ test "a pointer, dark mode, a phone and print styles leave the paint alone" {
   expect_true_paint(tab, "device", reference)
   tab.set_printing(true)
   expect_true_paint(tab, "device", reference)
-}
-
-test "the knob leaves the reference's bars their color" {
-  browser_only()
-  tab = open_with_reference(46)
-  tab.resize(1280, 800)
-  submit_misses(tab, :stripes, List.filled(Plate.stripes.match_count, 9))
-  tab.screenshot("bars")
-  expect Screenshots.colors("bars", body_of(tab, ".left-patch"), []) == ["#287a65"]
-}
-
-// A key moves the knob first, so that it has its focus ring.
-fn expect_knob_clear(tab: BrowserTab, reaches: [Int], reference: Text) {
-  tab.press_in("Bridge", "home")
-  for reach in reaches {
-    tab.type("Bridge", "{reach}")
-    expect tab.count(css("#bridge:focus-visible + .knob")) == 1
-    expect_true_paint(tab, "knob", reference)
-  }
-}
-
-test "a focused knob keeps off the bars and the bridge, on a laptop and a phone" {
-  browser_only()
-  set_time_limit(120s)
-  tab = open_with_reference(46)
-  tab.resize(each(1280, 390), 800)
-  submit_misses(tab, :stripes, List.filled(Plate.stripes.match_count, 9))
-  expect_knob_clear(tab, [0, 50, 100], "#287a65")
-}
-
-test "the knob touches no paint, whatever the layout, the window and the reach" {
-  browser_only()
-  set_time_limit(240s)
-  tab = open_tab("/")
-  open_screen(tab, "Studio")
-
-  // The faintest shadow shows on a paint this pale, and so does the knob's white.
-  tab.type("Both patches", "#fffff0")
-  for (width, height) in [(1280, 800), (390, 800), (320, 800), (740, 320), (1920, 1080)] {
-    tab.resize(width, height)
-    for layout in Layout.all {
-      tab.click(layout.title)
-      expect_knob_clear(tab, [0, 10, 50, 90, 100], "#fffff0")
-    }
-  }
 }
