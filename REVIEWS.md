@@ -30,3 +30,31 @@ These showed nothing wrong:
 - **Dusk in its own layout is a milder case of bug 2.** With the reference in the shadow, tile B touches tiles of the reference's exact paint at its corners.
 - **One step can be a large jump for a vivid yellow.** For #bfbf00 on Lightness, 21 steps lighter is #fdfa56 and 22 is #fffab7, about 43 units of CIELAB apart. That follows the rule of giving up only as much chroma as needed.
 - **A scroll that starts on the matching slider moves it.** At 390 by 800 it went from 3 to 63, and "They look the same" became ready to press.
+
+## 2027-01-08, second review, at 04cefdf
+
+I drove the built page in Chromium, where the first review hadn't looked: tabs that sleep, storage that fails partway, display settings and held keys. Freezing, touch and high contrast were emulated. The code hasn't changed since bugs 1 and 2, so they're still open.
+
+These showed nothing wrong:
+- Storage that's blocked, or that fills during a plate or a study and is then freed. A tab that couldn't save said so, and never wrote over what another tab had saved.
+- "Take back" and submitting in an open tab, after the saved notebook was damaged or cleared.
+- Enter held on the slider and on "Take back". In five windows, pressing the same spot again after taking back the last match harmed no other match, and the last submit left no control under the finger.
+- Sorting the table of twelve studies, and removing one while it was sorted. Select all, and Shadow's finding in seven windows down to 320 by 256.
+
+### Bugs
+
+**3. A tab that slept through a new attempt shows its answer, and still offers "Take back".**
+- Input: finish Light and dark, lay the bridge, and slide "Fade the surroundings" to its end. Go to another page in that tab. In a second tab, press "Try again" and "Erase and try again", and submit 12, -8, 10, -14, 11 and 20. Leave the bridge alone, return to the first tab, and press the browser's Back.
+- Right: the last match in its grounds, with the knob at A, as a tab that stayed awake shows it. README.md says that "no match may be made after a look at the answer", and the figures and tools wait for the bridge.
+- Seen: under "They look the same. Are they?", the grounds are gone, and both patches lie on one plain gray, so the real difference shows. There's no fader to bring them back. "Take back" is there, and asks match 6 again with the same reference.
+- With "Show the true match" left on in place of the fade, patch B is the reference's exact paint, and is labeled "The true match". In the other tab it's her own, 20 steps lighter.
+- The knob is also already at B, with no bridge drawn, so End does nothing. One Left arrow, which should be a harmless nudge, lays the bridge: "No effect to claim here.", and the slip stands.
+- It's the same if the first tab is frozen in the background, and in a single tab if she opens the page a second time and then goes Back to the first visit. It also crosses studies. A fade left on Ochre's finding showed a new measurement of Plum with no company, and I then took its sixth match back, made it again and bridged it.
+
+### For the owner to decide
+
+- **One click on patch B lays the bridge, with no drag.** After 12, -8, 10, -14, 11 and a slip of 20, a mouse click there gives "No effect to claim here.", and "Take back" is gone. It's bug 1's loss without a touch screen, so mending only the scroll would leave it.
+- **The Studio forgets the chosen scale.** Choose "Green to red", and then abandon the measurement, or just visit Your results. The colors stay, but the scale is "Lightness" again, and "Measure this study" measures that.
+- **A study can have the same company on both sides.** With #777777 and both companies #000000, misses of 2, -1, 1, -2, 2 and -1 give "To look like #777777 on #000000, use #7c7c7c on #000000." The verdict follows its rule, but that advice can't be true.
+- **A dark high-contrast theme hides parts of the page.** At 683 by 384, which is a small laptop at 200%, the tabs of the four plates that aren't open can't be seen at all. In a wide window the sliders have no track, the chart's three unswapped dots are nearly black on black, and its keys for "Match" and "Swapped" look alike. The pictures keep their colors.
+- **A reload opens the first unfinished plate, wherever she was.** If she has skipped First look, a reload during a study or after Stripes' last match shows "Can you make two colors match?", as on a first visit. Nothing is lost.
