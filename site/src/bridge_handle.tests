@@ -1,0 +1,109 @@
+// What fingers and mice may do to a bridge that isn't laid yet.
+import test_tabs { BrowserTab, css, open_blank_tab }
+import ./reader { begin_study, open_screen, submit_misses, submit_to_study }
+import ./studies { study_titles }
+
+with test_tabs
+
+const stage = css(".stage")
+
+// Where a place is, in pixels from the picture's top left corner.
+data Point { x: F64, y: F64 }
+
+fn center_of(tab: BrowserTab, selector: Str) -> Point {
+  (frame, box) = (tab.bounding_box(stage), tab.bounding_box(css(".stage {selector}")))
+  Point { x: box.x + box.width / 2.0 - frame.x, y: box.y + box.height / 2.0 - frame.y }
+}
+
+fn midway(tab: BrowserTab) -> Point {
+  (left, right) = (center_of(tab, ".left-patch"), center_of(tab, ".right-patch"))
+  Point { x: (left.x + right.x) / 2.0, y: left.y }
+}
+
+fn open_touch_screen(across: Int, down: Int) -> BrowserTab {
+  tab = open_blank_tab()
+  tab.add_touch_screen()
+  tab.resize(across, down)
+  tab.visit("/")
+  tab
+}
+
+type Pointer = finger | mouse
+
+// Presses at the first point, goes through the rest and lets go.
+fn stroke(tab: BrowserTab, pointer: Pointer, from: Point, through: [Point] = []) {
+  match pointer {
+    :finger => {
+      tab.finger_down(stage, from.x, from.y)
+      for point in through { tab.finger_move(stage, point.x, point.y) }
+      tab.finger_up()
+    }
+    :mouse => {
+      tab.point_at(stage, from.x, from.y)
+      tab.pointer_down()
+      for point in through { tab.point_at(stage, point.x, point.y) }
+      tab.pointer_up()
+    }
+  }
+}
+
+fn expect_untouched(tab: BrowserTab) {
+  expect tab.value("Bridge") == "0" and tab.count(css(".bridge")) == 0
+  expect tab.is_visible("Take back")
+}
+
+// Scrolls the page to its top, or as near as leaves the knob in the window.
+fn scroll_back(tab: BrowserTab, window_height: Int) {
+  tab.scroll_by(css(".lead"), 0.0, -2000.0)
+  knob = tab.bounding_box(css(".knob"))
+  tab.scroll_by(css("h1"), 0.0, max(0.0, knob.y + knob.height - F64(window_height)))
+}
+
+test "a swipe up from patch B, from between the patches or from the knob only scrolls" {
+  set_time_limit(120s)
+  (across, down) = each((844, 390), (390, 664))
+  tab = open_touch_screen(across, down)
+  submit_misses(tab, :light_and_dark, [12, -8, 10, -14, 11, 20])
+  for from in [center_of(tab, ".right-patch"), midway(tab), center_of(tab, ".knob")] {
+    scroll_back(tab, down)
+    page = tab.bounding_box(css("html"))
+    has_room = page.y + page.height > F64(down) + 1.0
+    stroke(tab, :finger, from, [Point { ..from, y: from.y - 100.0 }])
+    expect (tab.bounding_box(css("html")).y < page.y) == has_room
+    expect has_room or down > 390
+    expect_untouched(tab)
+  }
+
+  tab.reload()
+  open_screen(tab, "Light and dark")
+  tab.click("Take back")
+  submit_misses(tab, :light_and_dark, [-11])
+  knob = center_of(tab, ".knob")
+  stroke(tab, :finger, knob, [Point { ..knob, x: center_of(tab, ".right-patch").x }])
+  expect tab.texts(css("h2")) == ["The grounds moved you 11.0 steps."]
+}
+
+test "a click or a tap on patch B or between the patches keeps no study" {
+  set_time_limit(120s)
+  tab = open_touch_screen(1280, 800)
+  begin_study(tab, "Ochre")
+  submit_to_study(tab, [9, -7, 8, -8, 7, 14])
+  for pointer in [Pointer.mouse, :finger] {
+    for point in [center_of(tab, ".right-patch"), midway(tab)] {
+      stroke(tab, pointer, point)
+      expect_untouched(tab)
+    }
+  }
+
+  expect study_titles(tab).is_empty()
+  open_screen(tab, "Studio")
+  tab.click("Take back")
+  submit_to_study(tab, [-9])
+  if each(true, false) {
+    stroke(tab, :mouse, center_of(tab, ".left-patch"), [center_of(tab, ".right-patch")])
+  } else {
+    tab.press("end")
+  }
+
+  expect tab.texts(css(".advice")) == ["To look like #b98a3e on #2f7fa6, use #d09f52 on #f7a41d."]
+}
