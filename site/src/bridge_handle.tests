@@ -1,5 +1,6 @@
 // What fingers and mice may do to a bridge that isn't laid yet.
-import test_tabs { BrowserTab, css, open_blank_tab }
+import test_tabs { BoundingBox, BrowserTab, css, open_blank_tab }
+import ./plate { Plate }
 import ./reader { begin_study, open_screen, submit_misses, submit_to_study }
 import ./studies { study_titles }
 
@@ -106,4 +107,66 @@ test "a click or a tap on patch B or between the patches keeps no study" {
   }
 
   expect tab.texts(css(".advice")) == ["To look like #b98a3e on #2f7fa6, use #d09f52 on #f7a41d."]
+}
+
+type Percent = Int where 2 <= it <= 98
+type Wobble = Int where -3 <= it <= 3
+
+// A `swipe` goes up or down, and `drift` tilts it by up to 31 degrees. A `miss` goes sideways, but
+// from somewhere that's well clear of the knob and the bridge's end.
+type Motion = tap(Wobble, Wobble) | swipe(is_up: Bool, drift: Wobble) | miss(is_leftward: Bool)
+
+// It starts at a place on the picture, or else at one on the knob.
+data Gesture { pointer: Pointer, is_on_knob: Bool, across: Percent, down: Percent, motion: Motion }
+
+fn perform(tab: BrowserTab, gesture: Gesture) {
+  frame = tab.bounding_box(stage)
+  area = if gesture.motion is :miss(_) {
+    BoundingBox { ..frame, x: frame.x + 0.45 * frame.width, width: 0.55 * frame.width }
+  } else if gesture.is_on_knob {
+    tab.bounding_box(css(".knob"))
+  } else {
+    frame
+  }
+
+  x = area.x - frame.x + area.width * F64(gesture.across) / 100.0
+  y = area.y - frame.y + area.height * F64(gesture.down) / 100.0
+  moves: List<(Int, Int)> = match gesture.motion {
+    :tap(right, down) => [(right, down)]
+    :swipe(is_up, drift) => [1, 5].map(n => (4 * n * drift, n * if is_up { -20 } else { 20 }))
+    :miss(is_leftward) => [(if is_leftward { -60 } else { 60 }, 0)]
+  }
+
+  // A finger can't leave a phone's screen, which is hardly wider than the picture.
+  through = moves.map(((right, down)) => Point {
+    x: (x + F64(right)).clamp(0.0, frame.width),
+    y: y + F64(down),
+  })
+
+  stroke(tab, gesture.pointer, Point { x, y }, through)
+}
+
+type Place = plate(Plate) | study | easel
+
+test "no gesture but a sideways drag of the knob or the bridge's end moves a bridge" (
+  place: Place,
+  is_phone: Bool,
+  gestures: [Gesture; 6],
+) {
+  set_time_limit(120s)
+  tab = open_touch_screen(if is_phone { 390 } else { 1280 }, 1000)
+  match place {
+    :plate(plate) => submit_misses(tab, plate, List.filled(plate.match_count, 5))
+    :study => {
+      begin_study(tab, "Coral")
+      submit_to_study(tab, [5, 5, 5, 5, 5, 5])
+    }
+    :easel => open_screen(tab, "Studio")
+  }
+
+  for gesture in gestures {
+    scroll_back(tab, 1000)
+    perform(tab, gesture)
+    expect tab.value("Bridge") == "0" and tab.is_visible("Take back") == (place != :easel)
+  }
 }
