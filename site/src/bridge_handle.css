@@ -9,21 +9,28 @@
   position: absolute;
 }
 
-/* The thumb covers both the end of the bridge and the knob, so that either can be dragged. */
-#bridge {
+#bridge, .grip {
   position: absolute;
   top: -7cqw;
+  height: var(--grip-height);
+  cursor: grab;
+  touch-action: pan-y pinch-zoom;
+}
+
+#bridge:active, .grip:active { cursor: grabbing; }
+
+/* The grip covers both the end of the bridge and the knob, so that either can be dragged. */
+.grip { width: var(--grip-width); translate: -50% 0; user-select: none; }
+
+#bridge {
   left: calc(var(--grip-width) / -2);
   width: calc(100% + var(--grip-width));
   max-width: none;
-  height: var(--grip-height);
   margin: 0;
   opacity: 0;
-  cursor: grab;
-  touch-action: pan-y;
 }
 
-#bridge:active { cursor: grabbing; }
+#bridge:not(.laid) { pointer-events: none; }
 
 #bridge::-webkit-slider-thumb {
   width: var(--grip-width);

@@ -1,6 +1,6 @@
 // What fingers and mice may do to a bridge that isn't laid yet.
+import random { Rng }
 import test_tabs { BoundingBox, BrowserTab, css, open_blank_tab }
-import ./plate { Plate }
 import ./reader { begin_study, open_screen, submit_misses, submit_to_study }
 import ./studies { study_titles }
 
@@ -146,27 +146,70 @@ fn perform(tab: BrowserTab, gesture: Gesture) {
   stroke(tab, gesture.pointer, Point { x, y }, through)
 }
 
-type Place = plate(Plate) | study | easel
+fn draw_gesture(edit rng: Rng) -> Gesture {
+  (wobble, is_back) = (rng.between(-3, 3), rng.below(2) == 0)
+  Gesture {
+    pointer: Pointer.all[rng.below(2)],
+    is_on_knob: rng.below(2) == 0,
+    across: rng.between(2, 98),
+    down: rng.between(2, 98),
+    motion: match rng.below(3) {
+      0 => :tap(wobble, rng.between(-3, 3))
+      1 => :swipe(is_back, wobble)
+      else => :miss(is_back)
+    },
+  }
+}
 
-test "no gesture but a sideways drag of the knob or the bridge's end moves a bridge" (
-  place: Place,
-  is_phone: Bool,
-  gestures: [Gesture; 6],
-) {
+type Place = grounds | shadow | study_in_stripes | easel
+
+// A run takes seconds in Chromium, so this draws from seeds of its own and not from parameters.
+test "no gesture but a sideways drag of the knob or the bridge's end moves a bridge" {
   set_time_limit(120s)
-  tab = open_touch_screen(if is_phone { 390 } else { 1280 }, 1000)
+  (place, across) = (each(Place.all), each(390, 1280))
+  tab = open_touch_screen(across, 1000)
   match place {
-    :plate(plate) => submit_misses(tab, plate, List.filled(plate.match_count, 5))
-    :study => {
+    :grounds => submit_misses(tab, :first_look, [5])
+    :shadow => submit_misses(tab, :shadow, [5, 5, 5, 5, 5, 5])
+    :study_in_stripes => {
       begin_study(tab, "Coral")
       submit_to_study(tab, [5, 5, 5, 5, 5, 5])
     }
     :easel => open_screen(tab, "Studio")
   }
 
-  for gesture in gestures {
+  var rng = random.stream(across, Int(place))
+  corner = Gesture { pointer: :mouse, is_on_knob: true, across: 98, down: 98, motion: :tap(3, 3) }
+  for gesture in [corner] + List.filled_by(15, _ => draw_gesture(edit rng)) {
     scroll_back(tab, 1000)
     perform(tab, gesture)
-    expect tab.value("Bridge") == "0" and tab.is_visible("Take back") == (place != :easel)
+    expect (gesture, tab.value("Bridge")) == (gesture, "0")
   }
+
+  expect tab.is_visible("Take back") == (place != :easel)
+}
+
+test "the knob moves just as far as the pointer, wherever it's held, and stops when it's let go" {
+  set_time_limit(120s)
+  tab = open_touch_screen(1280, 800)
+  submit_misses(tab, :first_look, [5])
+  pointer = each(Pointer.finger, :mouse)
+  percent = tab.bounding_box(css(".span")).width / 100.0
+  for (by, reach) in [(-10.0, "0"), (5.0, "5"), (35.0, "40"), (-20.0, "20")] {
+    knob = center_of(tab, ".knob")
+    edge = Point { ..knob, x: knob.x + 25.0 }
+    stroke(tab, pointer, edge, [Point { ..edge, x: edge.x + by * percent }])
+    tab.point_at(stage, edge.x, edge.y)
+    expect tab.value("Bridge") == reach and tab.is_visible("Take back") == (reach is "0" | "5")
+  }
+}
+
+test "a click on the picture leaves the keys to the knob, and moves the bridge once it's laid" {
+  tab = open_touch_screen(1280, 800)
+  submit_misses(tab, :first_look, [5])
+  stroke(tab, :mouse, midway(tab))
+  tab.press("end")
+  expect tab.is_visible("Yours is 5 steps lighter.")
+  stroke(tab, :mouse, midway(tab))
+  expect tab.value("Bridge") == "50"
 }

@@ -101,7 +101,12 @@ view Bench(
 
   <div class="bench">
     <div>
-      <BridgeHandle layout={scene.layout} reach={@reach} on.pull={pull_bridge(value)}>
+      <BridgeHandle
+        layout={scene.layout}
+        reach={@reach}
+        is_laid={is_bridged}
+        on.pull={pull_bridge(value)}
+      >
         <Picture
           scene={scene}
           is_swapped={made.is_swapped}
