@@ -97,6 +97,12 @@ pub fn look_while_sealed(reference: Int, look: fn(BrowserTab, Str)) {
   tab.close()
 }
 
+pub fn set_colors(tab: BrowserTab, paint: Str, first: Str, second: Str) {
+  tab.type("Both patches", paint)
+  tab.type("Company 1", first)
+  tab.type("Company 2", second)
+}
+
 // Starts from one of the studio's ideas, or from a paint such as "#313131".
 pub fn begin_study(tab: BrowserTab, idea: Str, axis: Axis = :lightness) {
   open_screen(tab, "Studio")
