@@ -49,6 +49,12 @@ fn Lab.of(color: Color) -> Lab {
   Lab { lightness: 116.0 * y - 16.0, a: 500.0 * (x - y), b: 200.0 * (y - z) }
 }
 
+// How many units of CIELAB apart two colors are, in a straight line.
+pub fn distance(one: Color, other: Color) -> F64 {
+  (from, to) = (Lab.of(one), Lab.of(other))
+  (to.lightness - from.lightness).hypot(to.a - from.a).hypot(to.b - from.b)
+}
+
 pub fn Lab.color(self) -> Color {
   colors.parse("lab({@lightness} {@a} {@b})") else panic("CSS reads any finite lab color")
 }

@@ -16,6 +16,10 @@ expect Axis.lightness.room(hex("#313131")) == Room { less: 20, more: 79 }
 expect Axis.lightness.room(hex("#000000")) == Room { less: 0, more: 100 }
 expect Axis.lightness.room(hex("#ffffff")) == Room { less: 100, more: 0 }
 
+expect distance(hex("#777777"), hex("#7e7e7e")).is_near(2.77, 0.005)
+expect distance(hex("#777777"), hex("#7f7f7f")).is_near(3.16, 0.005)
+expect distance(hex("#b98a3e"), hex("#c18e46")).is_near(2.97, 0.005)
+
 test "a paint's place in CIELAB is the one that CSS gives it" (red: u8, green: u8, blue: u8) {
   paint = colors.rgb(red, green, blue)
   expect Lab.of(paint).color() == paint and Lab.of(paint).is_on_screen()

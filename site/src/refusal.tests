@@ -1,8 +1,22 @@
-// Studies that can't be measured, and what the studio says of them.
 import test_tabs { BrowserTab, css, open_tab }
-import ./reader { open_screen, set_colors }
+import ./reader { begin_study, fill, open_screen, set_colors, submit_to_study }
+import ./scene { hex }
+import ./studies { study_titles }
 
-with test_tabs
+fn in_ochres_company(paint: Str, axis: Axis) -> Text? {
+  company = Scene { layout: :grounds, first: hex("#2f7fa6"), second: hex("#f7a41d") }
+  Refusal.of(company, hex(paint), axis).map(it => it.sentence())
+}
+
+expect in_ochres_company("#b98a3e", :blue_to_yellow) == "This paint can't go 20 steps yellower."
+expect in_ochres_company("#303030", :lightness) == "This paint can't go 20 steps darker."
+expect in_ochres_company("#c7c7c7", :lightness) == "This paint can't go 20 steps lighter."
+expect in_ochres_company("#ee5a52", :green_to_red) == "This paint can't go 20 steps redder."
+expect in_ochres_company("#ffffff", :green_to_red) == "This paint can't go 20 steps greener."
+expect in_ochres_company("#ffffff", :blue_to_yellow) == "This paint can't go 20 steps bluer."
+
+expect in_ochres_company("#313131", :lightness) is none
+  and in_ochres_company("#c6c6c6", :lightness) is none
 
 const near_first = "This paint is too close to Company 1 to measure."
 const near_second = "This paint is too close to Company 2 to measure."
@@ -23,7 +37,7 @@ fn outcome(tab: BrowserTab) -> Text {
   alerts(tab).join(" ")
 }
 
-test "Dusk is refused on grounds and in stripes, and starts in shadow" {
+test "Dusk is refused on grounds and in stripes, and starts in shadow" with test_tabs {
   tab = open_studio()
   for button in ["Dusk", each("On grounds", "In stripes")] { tab.click(button) }
   expect outcome(tab) == near_first
@@ -31,7 +45,8 @@ test "Dusk is refused on grounds and in stripes, and starts in shadow" {
   expect alerts(tab).is_empty() and outcome(tab) == "starts"
 }
 
-test "a paint is refused by the first color along a patch's edge that it's close to" {
+test "a paint is refused by the first color along a patch's edge that it's close to"
+    with test_tabs {
   (layout, paint, first, second, expected) = each(
     ("On grounds", "#777777", "#000000", "#7e7e7e", near_second),
     ("On grounds", "#777777", "#000000", "#7f7f7f", "starts"),
@@ -46,4 +61,34 @@ test "a paint is refused by the first color along a patch's edge that it's close
   set_colors(tab, paint, first, second)
   if each(false, true) { tab.click("Swap sides") }
   expect outcome(tab) == expected
+}
+
+test "a refusal goes when she changes what it was about, and otherwise stays" with test_tabs {
+  (control, setting, stays) = each(
+    ("Both patches", "#787878", false),
+    ("Company 1", "#787878", false),
+    ("In stripes", "", false),
+    ("Company 2", "#ff0000", true),
+    ("Scale", "Green to red", true),
+    ("Swap sides", "", true),
+  )
+  tab = open_studio()
+  set_colors(tab, "#777777", "#777777", "#000000")
+  expect outcome(tab) == near_first
+  if setting.is_empty() { tab.click(control) } else { tab.type(control, setting) }
+  expect alerts(tab).size == if stays { 1 } else { 0 }
+  expect outcome(tab) == near_first
+}
+
+test "a study that was begun before it would be refused goes on, and is kept" with test_tabs {
+  tab = open_tab("/")
+  begin_study(tab, "Dusk")
+  saved = tab.stored(:local, "portfolio") else panic("nothing was saved")
+  tab.store(:local, "portfolio", saved.replace(`"floor"`, `"stripes"`))
+  tab.reload()
+  open_screen(tab, "Studio")
+  submit_to_study(tab, [9, -7, 8, -8, 7, -9])
+  tab.type("Bridge", "100")
+  tab.reload()
+  expect study_titles(tab) == ["Study 1"] and fill(tab, "#study-1 .odd-stripes") == "#7a665cff"
 }

@@ -38,3 +38,10 @@ pub fn hex(code: Str) -> Color { colors.parse(code) else panic("this isn't a col
 pub fn Scene.sides(self, is_swapped: Bool) -> (Color, Color) {
   if is_swapped { (@second, @first) } else { (@first, @second) }
 }
+
+// The `first` and `second` colors, as they lie along the patches' edges. On a floor the first is
+// beside the shadowed patch, and the other tiles meet the patches only at their corners.
+pub fn Scene.edge_colors(self) -> (Color, Color) {
+  shadowed = colors.rgb(@first.red() / 2, @first.green() / 2, @first.blue() / 2)
+  (if @layout == :floor { shadowed } else { @first }, @second)
+}

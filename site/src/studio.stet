@@ -8,10 +8,11 @@ import ./bridge_handle { BridgeHandle }
 import ./measuring { Measuring }
 import ./patch_labels { PatchLabels }
 import ./picture { Picture }
+import ./refusal { Refusal }
 import ./scene { Layout, Scene, hex }
 import ./screen
 import ./session
-import ./study_run { StudyRun, refusal }
+import ./study_run { StudyRun }
 
 table Idea | title: Str | layout: Layout | patch: Str | first: Str | second: Str {
   ochre    | "Ochre"    | :grounds       | "#b98a3e"  | "#2f7fa6"  | "#f7a41d"
@@ -135,12 +136,12 @@ view Easel() {
 view MeasureForm() {
   var chosen = Axis.lightness
 
-  // A refusal shows only while she has the paint and the scale that it was about.
-  var tried: (Color, Axis)? = none
-  live obstacle = refusal(@study.paint, @chosen)
+  // A refusal shows only while she has the choices that it was about.
+  var refused: Refusal? = none
+  live obstacle = Refusal.of(@study.scene(), @study.paint, @chosen)
 
   fn measure() {
-    @tried = (@study.paint, @chosen)
+    @refused = @obstacle
     if @obstacle is not none { return }
     session.begin_study(StudyRun(@study.scene(), @study.paint, @chosen, session.new_seed()))
     screen.go(:studio)
@@ -152,8 +153,8 @@ view MeasureForm() {
     </select>
     <button class="primary">"Measure this study"</button>
   </form>
-  if @tried == (@study.paint, @chosen) and @obstacle is some(reason) {
-    <p class="alert" role="alert">{reason}</p>
+  if @refused == @obstacle and @obstacle is some(reason) {
+    <p class="alert" role="alert">{reason.sentence()}</p>
   }
 }
 

@@ -5,12 +5,12 @@ import json { Json }
 import random { Rng }
 import ./axis { Axis, Room }
 import ./plate { is_swapped }
+import ./refusal { Refusal }
 import ./run { Match, Notch, Question }
 import ./scale { Scale, paint_level }
 import ./scene { Scene }
 
 pub const match_count = 6
-const least_room = 20
 
 // A slider that covers `below` steps under the answer and `above` steps over it.
 data Slider { below: Int, above: Int, start: Int }
@@ -35,19 +35,8 @@ pub type StudyRun {
 
 pub StudyRun is Json
 
-// Why a paint can't be measured on this axis, if it can't.
-pub fn refusal(paint: Color, axis: Axis) -> Text? {
-  spec space = axis.room(paint)
-  claim (result is none) == (space.less >= 20 and space.more >= 20)
-
-  room = axis.room(paint)
-  if room.less >= least_room and room.more >= least_room { return none }
-  way = if room.less < least_room { axis.less } else { axis.more }
-  "This paint can't go {least_room} steps {way}."
-}
-
 pub fn StudyRun.new(scene: Scene, paint: Color, axis: Axis, seed: Int) -> StudyRun {
-  require refusal(paint, axis) is none
+  require Refusal.of(scene, paint, axis) is none
   spec space = axis.room(paint)
   claim result.scene == scene and result.paint == paint and result.axis == axis
   claim result.submitted.is_empty()

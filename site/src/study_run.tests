@@ -6,14 +6,6 @@ pub fn deal(paint: Str, seed: Int = 1) -> StudyRun {
   StudyRun(company, hex(paint), :lightness, seed)
 }
 
-expect refusal(hex("#b98a3e"), :blue_to_yellow) == "This paint can't go 20 steps yellower."
-expect refusal(hex("#303030"), :lightness) == "This paint can't go 20 steps darker."
-expect refusal(hex("#c7c7c7"), :lightness) == "This paint can't go 20 steps lighter."
-expect refusal(hex("#ee5a52"), :green_to_red) == "This paint can't go 20 steps redder."
-expect refusal(hex("#ffffff"), :green_to_red) == "This paint can't go 20 steps greener."
-expect refusal(hex("#ffffff"), :blue_to_yellow) == "This paint can't go 20 steps bluer."
-expect refusal(hex("#313131"), :lightness) is none and refusal(hex("#c6c6c6"), :lightness) is none
-
 test "the matches come out once the sixth is in, each as it was on show" (seed: Int) {
   var study = deal("#b98a3e", seed), shown = List<Int>()
   while study.question() is some(question) {
