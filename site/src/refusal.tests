@@ -20,6 +20,7 @@ expect in_ochres_company("#313131", :lightness) is none
 
 const near_first = "This paint is too close to Company 1 to measure."
 const near_second = "This paint is too close to Company 2 to measure."
+const alike = "The two companies are too alike to measure."
 
 fn open_studio() -> BrowserTab {
   tab = open_tab("/")
@@ -61,6 +62,20 @@ test "a paint is refused by the first color along a patch's edge that it's close
   set_colors(tab, paint, first, second)
   if each(false, true) { tab.click("Swap sides") }
   expect outcome(tab) == expected
+}
+
+test "companies that are close to each other are refused, except in shadow" with test_tabs {
+  layout = each("On grounds", "In stripes", "In shadow")
+  (first, second, are_close) = each(
+    ("#000000", "#000000", true),
+    ("#202020", "#202020", true),
+    ("#202020", "#262626", true),
+    ("#202020", "#272727", false),
+  )
+  tab = open_studio()
+  tab.click(layout)
+  set_colors(tab, "#777777", first, second)
+  expect outcome(tab) == if are_close and layout != "In shadow" { alike } else { "starts" }
 }
 
 test "a refusal goes when she changes what it was about, and otherwise stays" with test_tabs {
