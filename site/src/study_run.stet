@@ -3,7 +3,7 @@
 import colors { Color }
 import json { Json }
 import random { Rng }
-import ./axis { Axis, Room }
+import ./axis { Axis, Room, distance }
 import ./plate { is_swapped }
 import ./refusal { Refusal }
 import ./run { Match, Notch, Question }
@@ -40,6 +40,9 @@ pub fn StudyRun.new(scene: Scene, paint: Color, axis: Axis, seed: Int) -> StudyR
   spec space = axis.room(paint)
   claim result.scene == scene and result.paint == paint and result.axis == axis
   claim result.submitted.is_empty()
+
+  // Its advice will be about two places, which have to differ by their colors or by a shadow.
+  claim if distance(result.scene.first, result.scene.second) < 3.0 { result.scene.layout == :floor }
 
   // A slider never leaves the scale, and reaches well past the answer.
   claim every slider in result.sliders {
