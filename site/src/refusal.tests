@@ -95,6 +95,17 @@ test "a refusal goes when she changes what it was about, and otherwise stays" wi
   expect outcome(tab) == near_first
 }
 
+test "alike companies are refused until one of them or the layout changes" with test_tabs {
+  tab = open_studio()
+  set_colors(tab, "#777777", "#000000", "#000000")
+  expect outcome(tab) == alike
+  tab.type("Both patches", "#808080")
+  expect alerts(tab) == [alike]
+  control = each("Company 1", "Company 2", "In shadow")
+  if control == "In shadow" { tab.click(control) } else { tab.type(control, "#010101") }
+  expect alerts(tab).is_empty()
+}
+
 test "a study that was begun before it would be refused goes on, and is kept" with test_tabs {
   tab = open_tab("/")
   begin_study(tab, "Dusk")
