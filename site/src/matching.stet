@@ -21,12 +21,7 @@ pub view Matching(
 
   <div class="spread">
     <section class="prose lead">lead()</section>
-    <Bench
-      key="{question.index} {question.lowest} {question.start} {question.last}"
-      setup={setup}
-      question={question}
-      on.submit={on.submit(value)}
-    />
+    <Bench key={setup.attempt} setup={setup} question={question} on.submit={on.submit(value)}/>
     <section class="prose rest">
       if setup.match_count > 1 {
         <Progress

@@ -13,7 +13,9 @@ import ./tally { Tally }
 
 pub view Measuring(study: StudyRun) {
   if study.question() is some(question) {
+    // Another paint is another study, so it gets no notice of a new reference.
     <Matching
+      key={study.paint}
       setup={Setup.of_study(study)}
       question={question}
       on.submit={session.submit_to_study(study, value)}

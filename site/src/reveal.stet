@@ -28,6 +28,7 @@ pub view Reveal(
 ) {
   <div class="spread">
     <Bench
+      key={setup.attempt}
       setup={setup}
       matches={matches}
       is_bridged={is_bridged}
@@ -71,6 +72,9 @@ pub view Reveal(
   </div>
 }
 
+// How the reader has set the tools that come with a finding.
+data Tools { shown: Int, fade: Int = 0, shows_true_match: Bool = false }
+
 view Bench(
   setup: Setup,
   matches: [Match],
@@ -80,13 +84,17 @@ view Bench(
   on.bridge,
 ) {
   // The last match comes first, since it's the one that the reader was just looking at.
-  var shown = setup.match_count - 1
+  live untouched = Tools { shown: setup.match_count - 1 }
+  var tools = @untouched
   var reach = if is_bridged { 100 } else { 0 }
-  var fade = 0
-  var shows_true_match = false
+
+  // If this tab couldn't save its bridge, another tab's save can seal the same attempt again.
+  live in_effect = if is_bridged { @tools } else { @untouched }
+  live knob = if can_take_back and @reach > nudge { 0 } else { @reach }
 
   fn pull_bridge(to: Int) {
     @reach = to
+    @tools = @in_effect  // A bridge that's laid again starts with its tools off.
     has_landed = to >= setup.scene.layout.joining_reach
     if has_landed and not is_bridged {
       on.bridge()
@@ -95,15 +103,15 @@ view Bench(
     }
   }
 
-  made = matches.get(@shown) else return
+  made = matches.get(@in_effect.shown) else return
   (scene, left) = (setup.scene, setup.reference)
-  right = if @shows_true_match { left } else { setup.scale.color(made.chosen) }
+  right = if @in_effect.shows_true_match { left } else { setup.scale.color(made.chosen) }
 
   <div class="bench">
     <div>
       <BridgeHandle
         layout={scene.layout}
-        reach={@reach}
+        reach={@knob}
         is_laid={is_bridged}
         on.pull={pull_bridge(value)}
       >
@@ -113,25 +121,25 @@ view Bench(
           left={left}
           right={right}
           reach={if can_take_back { 0 } else { @reach }}
-          fade={@fade}
+          fade={@in_effect.fade}
         />
       </BridgeHandle>
       <PatchLabels
         layout={scene.layout}
         paints={if is_bridged { (left, right) } else { none }}
-        right_name={if @shows_true_match { "The true match" } else { "Yours" }}
+        right_name={if @in_effect.shows_true_match { "The true match" } else { "Yours" }}
       />
     </div>
     if is_bridged {
       <div class="controls tools">
         if setup.match_count > 1 {
-          <MatchPicker count={setup.match_count} shown={edit @shown}/>
+          <MatchPicker count={setup.match_count} shown={edit @tools.shown}/>
         }
         <label class="fader">
-          "Fade the surroundings" <input type="range" min="0" max="100" value={edit @fade}/>
+          "Fade the surroundings" <input type="range" min="0" max="100" value={edit @tools.fade}/>
         </label>
         <label>
-          <input type="checkbox" role="switch" checked={edit @shows_true_match}/>
+          <input type="checkbox" role="switch" checked={edit @tools.shows_true_match}/>
           "Show the true match"
         </label>
       </div>

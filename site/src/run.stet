@@ -78,6 +78,11 @@ pub spec fn Run.has_same_deal(self, other: Run) -> Bool {
   @plate == other.plate and @reference == other.reference and @trials == other.trials
 }
 
+// The same deal and matches, as they are whatever has been done with the bridge.
+pub fn Run.without_bridge(self) -> Run {
+  Run { ..self, is_bridged: false, is_bridge_unseen: false }
+}
+
 pub fn Run.is_complete(self) -> Bool { @submitted.size == @plate.match_count }
 
 pub fn Run.question(self) -> Question? {

@@ -6,8 +6,13 @@ import ./scale { Scale }
 import ./scene { Scene, scene_for }
 import ./study_run { StudyRun }
 
+// A deal and the matches made so far. A tab can sleep through any number of changes, so a view that
+// keeps anything about a run has this as its key.
+pub type Attempt = of_plate(Run) | of_study(StudyRun)
+
 // `places` say where the reference is in the first match, and once the surroundings are swapped.
 pub data Setup {
+  attempt: Attempt,
   scene: Scene,
   scale: Scale,
   reference: Color,
@@ -18,6 +23,7 @@ pub data Setup {
 pub fn Setup.of(run: Run) -> Setup {
   terms = essays.terms(run.plate)
   Setup {
+    attempt: :of_plate(run.without_bridge()),
     scene: scene_for(run.plate),
     scale: run.plate.scale,
     reference: run.reference_color(),
@@ -30,6 +36,7 @@ pub fn Setup.of_study(study: StudyRun) -> Setup {
   claim result.reference == study.paint and result.scene == study.scene
 
   Setup {
+    attempt: :of_study(study.without_bridge()),
     scene: study.scene,
     scale: study.scale(),
     reference: study.paint,

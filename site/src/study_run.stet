@@ -99,6 +99,11 @@ pub spec fn StudyRun.has_same_deal(self, other: StudyRun) -> Bool {
     and @sliders == other.sliders
 }
 
+// As for a plate's run.
+pub fn StudyRun.without_bridge(self) -> StudyRun {
+  StudyRun { ..self, is_bridged: false, is_bridge_unseen: false }
+}
+
 pub fn StudyRun.scale(self) -> Scale {
   // The true match is her exact paint.
   claim result.color(paint_level) == @paint
