@@ -1,5 +1,5 @@
 import test_tabs { BrowserTab, css, open_tab }
-import ./reader { fill, open_screen }
+import ./reader { fill, open_screen, submit_to_study }
 
 with test_tabs
 
@@ -96,4 +96,41 @@ test "a color stays until the reader replaces it, and a reload changes nothing" 
   open_screen(tab, "Studio")
   expect study_in(tab) == made
   for picker, color in picked { expect tab.value(picker) == color }
+}
+
+fn scale_in(tab: BrowserTab) -> Text {
+  open_screen(tab, "Studio")
+  tab.value("Scale")
+}
+
+test "the scale outlasts an idea, other screens, a reload, measurements and starting over" {
+  tab = open_tab("/")
+  open_screen(tab, "Studio")
+  tab.type("Scale", "Green to red")
+  tab.click("Plum")
+  open_screen(tab, "Your results")
+  expect scale_in(tab) == "green_to_red"
+  tab.reload()
+  expect scale_in(tab) == "green_to_red" and scale_in(open_tab("/")) == "green_to_red"
+  for button in ["Measure this study", "Abandon", "Discard it", "Measure this study"] {
+    tab.click(button)
+  }
+
+  expect tab.texts(css(".adjuster button")) == ["greener", "redder"]
+  submit_to_study(tab, [-7, 6, -7, 6, -7, 6], :green_to_red)
+  tab.type("Bridge", "100")
+  tab.click("Back to the studio")
+  expect scale_in(tab) == "green_to_red"
+  open_screen(tab, "Your results")
+  for button in ["Start over", "Erase everything"] { tab.click(button) }
+  expect scale_in(tab) == "green_to_red"
+}
+
+test "a studio that was saved without a scale opens with its colors, on Lightness" {
+  tab = open_tab("/")
+  colors_chosen = `"paint":"#0a141eff","first":"#2f7fa6ff","second":"#f7a41dff"`
+  tab.store(:local, "study", `{"layout":"stripes",` + colors_chosen + `,"is_swapped":true}`)
+  tab.reload()
+  expect scale_in(tab) == "lightness" and tab.count(css("main .alert")) == 0
+  expect study_in(tab) == ["#0a141e", "#2f7fa6", "#f7a41d", "In stripes", "#f7a41dff"]
 }
