@@ -70,32 +70,37 @@ table Control | label: Str {
   stripes     | "In stripes"
   floor       | "In shadow"
   swap        | "Swap sides"
+  scale       | "Scale"
   idea        | "Mint"
 }
 
-test "a color stays until the reader replaces it, and a reload changes nothing" (
+test "a choice stays until the reader replaces it, and a reload changes nothing in the studio" (
   steps: [(Control, u8); 5],
 ) {
   set_time_limit(120s)
   tab = open_tab("/")
   open_screen(tab, "Studio")
   var picked = Map<Text, Text>()
-  for (control, red) in steps {
+  for (control, number) in steps {
     if control is :paint | :first | :second {
-      color = "#{red.hex(2)}141e"
+      color = "#{number.hex(2)}141e"
       tab.type(control.label, color)
       picked[control.label] = color
+    } else if control == :scale {
+      axis = Axis.all[number % 3]
+      tab.type(control.label, axis.title)
+      picked[control.label] = axis.name
     } else {
       tab.click(control.label)
       if tab.is_visible("Cancel") { tab.click("Cancel") }
     }
   }
 
-  made = study_in(tab)
+  made = (study_in(tab), tab.screen())
   tab.reload()
   open_screen(tab, "Studio")
-  expect study_in(tab) == made
-  for picker, color in picked { expect tab.value(picker) == color }
+  expect (study_in(tab), tab.screen()) == made
+  for field, choice in picked { expect tab.value(field) == choice }
 }
 
 fn scale_in(tab: BrowserTab) -> Text {
