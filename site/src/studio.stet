@@ -23,7 +23,14 @@ table Idea | title: Str | layout: Layout | patch: Str | first: Str | second: Str
   dusk     | "Dusk"     | :floor         | "#7a665c"  | "#7a665c"  | "#f4ccb8"
 }
 
-data Study { layout: Layout, paint: Color, first: Color, second: Color, is_swapped: Bool = false }
+data Study {
+  layout: Layout,
+  paint: Color,
+  first: Color,
+  second: Color,
+  is_swapped: Bool = false,
+  axis: Axis = :lightness,
+}
 
 Study is Json
 
@@ -48,7 +55,7 @@ action start_from(idea: Idea) {
     if not await dialog.confirm(question, detail: detail, accept: "Replace my colors") { return }
   }
 
-  @store.set(idea.study())
+  @store.set(Study { ..idea.study(), axis: @study.axis })
 }
 
 pub view Studio() {
@@ -134,21 +141,19 @@ view Easel() {
 }
 
 view MeasureForm() {
-  var chosen = Axis.lightness
-
   // A refusal shows only while she has the choices that it was about.
   var refused: Refusal? = none
-  live obstacle = Refusal.of(@study.scene(), @study.paint, @chosen)
+  live obstacle = Refusal.of(@study.scene(), @study.paint, @study.axis)
 
   fn measure() {
     @refused = @obstacle
     if @obstacle is not none { return }
-    session.begin_study(StudyRun(@study.scene(), @study.paint, @chosen, session.new_seed()))
+    session.begin_study(StudyRun(@study.scene(), @study.paint, @study.axis, session.new_seed()))
     screen.go(:studio)
   }
 
   <form class="measure" on.submit={measure()}>
-    <select aria-label="Scale" value={edit @chosen}>
+    <select aria-label="Scale" value={@study.axis} on.change={@store.change(it => it.axis = value)}>
       for choice in Axis.all { <option value={choice.name}>{choice.title}</option> }
     </select>
     <button class="primary">"Measure this study"</button>

@@ -139,3 +139,14 @@ test "a studio that was saved without a scale opens with its colors, on Lightnes
   expect scale_in(tab) == "lightness" and tab.count(css("main .alert")) == 0
   expect study_in(tab) == ["#0a141e", "#2f7fa6", "#f7a41d", "In stripes", "#f7a41dff"]
 }
+
+test "a scale that's chosen in one tab is the one that another, already open, measures" {
+  (one, other) = (open_tab("/"), open_tab("/"))
+  for tab in [one, other] { open_screen(tab, "Studio") }
+  one.type("Scale", "Blue to yellow")
+  other.click("Dusk")
+  other.click("Measure this study")
+  for tab in [one, other] {
+    expect tab.texts(css(".adjuster button")) == ["bluer", "yellower"]
+  }
+}
