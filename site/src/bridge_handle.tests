@@ -213,3 +213,34 @@ test "a click on the picture leaves the keys to the knob, and moves the bridge o
   stroke(tab, :mouse, midway(tab))
   expect tab.value("Bridge") == "50"
 }
+
+test "a drag begins after 6 pixels by mouse, and after 16 by finger" {
+  set_time_limit(120s)
+  tab = open_touch_screen(1280, 800)
+  submit_misses(tab, :first_look, [5])
+  for (pointer, pixels, reach) in [
+    (Pointer.mouse, 5.0, "0"),
+    (Pointer.mouse, 8.0, "2"),
+    (Pointer.finger, 15.0, "0"),
+    (Pointer.finger, 18.0, "4"),
+  ] {
+    tab.press_in("Bridge", "home")
+    knob = center_of(tab, ".knob")
+    stroke(tab, pointer, knob, [Point { ..knob, x: knob.x + pixels }])
+    expect tab.value("Bridge") == reach and tab.is_visible("Take back")
+  }
+}
+
+test "a click moves neither a bridge that's partway out nor the easel's" {
+  set_time_limit(120s)
+  tab = open_touch_screen(1280, 800)
+  submit_misses(tab, :first_look, [5])
+  stroke(tab, :mouse, center_of(tab, ".left-patch"), [midway(tab)])
+  stroke(tab, :mouse, center_of(tab, ".right-patch"))
+  expect tab.value("Bridge") == "50" and tab.texts(css("h2")) == ["They look the same. Are they?"]
+
+  open_screen(tab, "Studio")
+  stroke(tab, :mouse, center_of(tab, ".left-patch"), [center_of(tab, ".right-patch")])
+  stroke(tab, :mouse, midway(tab))
+  expect tab.value("Bridge") == "100"
+}

@@ -152,3 +152,14 @@ test "a reader who comes back to where the slider started can submit that" {
   tab.click("darker")
   expect tab.is_enabled("They look the same")
 }
+
+test "a slider that isn't submitted starts over after a visit to the studio, or a reload" {
+  tab = open_tab("/")
+  open_screen(tab, "Stripes")
+  start = tab.value("Your patch")
+  adjust(tab, :stripes, 3)
+  expect tab.value("Your patch") != start and tab.is_enabled("They look the same")
+  if each(false, true) { tab.reload() } else { open_screen(tab, "Studio") }
+  open_screen(tab, "Stripes")
+  expect tab.value("Your patch") == start and tab.is_disabled("They look the same")
+}

@@ -118,3 +118,24 @@ test "a study that was begun before it would be refused goes on, and is kept" wi
   tab.reload()
   expect study_titles(tab) == ["Study 1"] and fill(tab, "#study-1 .odd-stripes") == "#7a665cff"
 }
+
+test "in shadow, Company 2 may equal Company 1 as the shadow darkens it" with test_tabs {
+  tab = open_studio()
+  tab.click("In shadow")
+  set_colors(tab, "#999999", "#c0c0c0", "#606060")
+  expect outcome(tab) == "starts"
+}
+
+// #686868 is 3.28 units from #606060, though only 2.86 from #616161.
+test "the shadow's halving rounds down, and a refusal returns with its choices" with test_tabs {
+  tab = open_studio()
+  tab.click("In shadow")
+  set_colors(tab, "#676767", "#c1c1c1", "#ffffff")
+  expect outcome(tab) == near_first
+  tab.type("Both patches", "#686868")
+  expect alerts(tab).is_empty()
+  tab.type("Both patches", "#676767")
+  expect alerts(tab) == [near_first]
+  tab.type("Both patches", "#686868")
+  expect outcome(tab) == "starts"
+}

@@ -96,6 +96,30 @@ test "with no plate measured, the headline says whether a study is kept" {
   expect tab.texts(css(".summary h2")) == ["Nothing is measured yet."]
 }
 
+test "a finding stays in the studio through a reload, until it's removed from the results" {
+  tab = open_tab("/")
+  measure_study(tab, "Ochre", eight_lighter)
+  tab.reload()
+  open_screen(tab, "Studio")
+  expect tab.texts(css("h2")) == ["Your colors moved you 8.0 steps."]
+  expect tab.value("Bridge") == "100"
+  open_screen(tab, "Your results")
+  for button in ["Remove Study 1", "Remove it"] { tab.click(button) }
+  open_screen(tab, "Studio")
+  expect tab.is_visible("Make one color look like two.") and tab.value("Both patches") == "#b98a3e"
+}
+
+test "with no color to advise, a card pictures the most typical match" {
+  tab = open_tab("/")
+  measure_study(tab, "Ochre", [12, 6, -3, -9, 8, -4])
+  expect tab.texts(css("h2, .chart b")) == ["No effect to claim here.", "4.0", "7.7", "1.7 lighter"]
+  open_screen(tab, "Your results")
+  parts = ["left-patch", "left-ground", "right-patch", "right-ground"]
+  expect parts.map(it => fill(tab, "#study-1 .{it}"))
+    == ["#b98a3eff", "#f7a41dff", "#ae8034ff", "#2f7fa6ff"]
+  expect tab.texts(css("#study-1 .pair + p")) == ["You said that these two looked the same."]
+}
+
 test "the charts' shared axis has room for a study's misses" {
   tab = open_tab("/")
   measure(tab, :shadow, eight_lighter)
@@ -153,6 +177,22 @@ test "unreadable studies or plates get the notice until any match, and spare eac
 
   expect not tab.is_visible(unread)
   tab.reload()
+  expect not tab.is_visible(unread) and tab.stored(:local, "{key}.unread") == "garbled"
+}
+
+test "beginning a measurement ends the notice for the portfolio, but not for the notebook" {
+  key = each("portfolio", "notebook")
+  tab = open_tab("/")
+  tab.store(:local, key, "garbled")
+  tab.reload()
+  open_screen(tab, "Studio")
+  expect tab.is_visible(unread)
+  tab.click("Measure this study")
+  if key == "notebook" {
+    expect tab.is_visible(unread) and tab.stored(:local, "notebook") == "garbled"
+    submit_to_study(tab, [3])
+  }
+
   expect not tab.is_visible(unread) and tab.stored(:local, "{key}.unread") == "garbled"
 }
 
