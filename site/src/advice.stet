@@ -1,4 +1,4 @@
-// What a measured study tells the reader to do about her paint.
+// What a measurement tells the reader to do about her paint.
 import colors { Color }
 import ./axis { Axis }
 import ./essays

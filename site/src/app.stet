@@ -19,7 +19,7 @@ import ./studio { Studio }
 // Dealing a plate again changes its reference, so nothing does that unless the reader has said yes.
 claim before Notebook.deal_again(_, _, _) { dialog.confirm returned true }
 
-// Nor is a study abandoned or removed without a yes.
+// Nor is a measurement abandoned or removed without a yes.
 claim before Portfolio.abandon(_, _) { dialog.confirm returned true }
 claim before Portfolio.remove(_, _) { dialog.confirm returned true }
 
@@ -77,8 +77,8 @@ view PlateScreen(plate: Plate) {
     <Matching
       setup={Setup.of(run)}
       question={question}
-      on.submit={session.submit(run, value)}
-      on.take_back={session.take_back(run)}
+      on.submit={session.submit_to_plate(run, value)}
+      on.take_back={session.take_back_from_plate(run)}
     >
       view lead() {
         <h2>{essays.headline(plate)}</h2>
@@ -93,9 +93,9 @@ view PlateScreen(plate: Plate) {
       finding={Finding.of(plate, run.matches())}
       is_bridged={run.is_bridged}
       can_take_back={run.can_take_back()}
-      on.take_back={session.take_back(run)}
-      on.draw_out={session.draw_out_bridge(plate)}
-      on.bridge={session.lay_bridge(plate)}
+      on.take_back={session.take_back_from_plate(run)}
+      on.draw_out={session.draw_out_plate_bridge(plate)}
+      on.bridge={session.lay_plate_bridge(plate)}
     >
       view ending() {
         next = screen.next_to_do()

@@ -1,9 +1,9 @@
 // Puts a reader's matches into words. Whether there's an effect is left to `Tally.verdict`.
 import ./essays
+import ./measurement { Measurement }
 import ./plate { Plate }
 import ./run { Match }
 import ./scale { Scale }
-import ./study_run { StudyRun }
 import ./tally { Tally, mean_exceeds_scatter }
 
 pub data Finding { headline: Text, account: Text, conclusion: Text, caveat: Text? = none }
@@ -52,27 +52,28 @@ pub fn Finding.of(plate: Plate, matches: [Match]) -> Finding {
 }
 
 // The reader's own colors have no usual way, and no named illusion.
-pub fn Finding.of_study(study: StudyRun) -> Finding {
-  require study.is_complete()
-  claim if Tally.of(study.matches()) is some(found) and found.verdict() == :no_claim {
+pub fn Finding.of_measurement(measurement: Measurement) -> Finding {
+  require measurement.is_complete()
+  claim if Tally.of(measurement.matches()) is some(found) and found.verdict() == :no_claim {
     result.headline == "No effect to claim here."
       and claims_nothing(
-        study.scale(),
+        measurement.scale(),
         found,
         "Nothing is claimed for this company.",
         result.conclusion,
       )
   }
 
-  claim if Tally.of(study.matches()) is some(found) and found.verdict() != :no_claim {
-    direction = if found.pulls.sum() > 0 { study.axis.more } else { study.axis.less }
+  claim if Tally.of(measurement.matches()) is some(found) and found.verdict() != :no_claim {
+    direction = if found.pulls.sum() > 0 { measurement.axis.more } else { measurement.axis.less }
     result.headline == "Your colors moved you {figures(found).bias} steps."
       and result.conclusion
-        == "To you, the same paint looked {direction} {essays.study_places(study.scene).0}."
+        == "To you, the same paint looked {direction} {essays.study_places(measurement.scene).0}."
   }
 
-  (scale, matches, tally) = (study.scale(), study.matches(), Tally.of_study(study))
-  (place, swapped_place) = essays.study_places(study.scene)
+  (scale, matches, tally) =
+    (measurement.scale(), measurement.matches(), Tally.of_measurement(measurement))
+  (place, swapped_place) = essays.study_places(measurement.scene)
   (headline, conclusion) = if tally.verdict() == :no_claim {
     (
       Text("No effect to claim here."),

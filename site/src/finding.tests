@@ -1,3 +1,5 @@
+import ./measurement { deal }
+
 fn finding_for(plate: Plate, misses: [Int]) -> Finding {
   matches = List.filled_by(misses.size, i => Match {
     reference: 50,
@@ -95,10 +97,12 @@ test "a reader who compares the two figures reaches the page's verdict" (tally: 
 }
 
 fn study_finding(misses: [Int]) -> Finding {
-  var study = study_run.deal("#b98a3e")
-  while study.question() is some(asked) { study.submit(50 - asked.lowest + misses[asked.index]) }
+  var measurement = deal("#b98a3e")
+  while measurement.question() is some(asked) {
+    measurement.submit(50 - asked.lowest + misses[asked.index])
+  }
 
-  Finding.of_study(study)
+  Finding.of_measurement(measurement)
 }
 
 test "a study's effect has no usual way and no named illusion" {

@@ -22,10 +22,10 @@ data Entry {
 Entry is fields.Fields
 Entry is csv.Csv
 
-fn entries(runs: [Run], studies: [Kept]) -> List<Entry> {
+fn entries(runs: [Run], kept: [Kept]) -> List<Entry> {
   bridged = runs.filter(run => run.is_bridged)
   bridged.flat_map(run => entries_of(run.plate.title, Setup.of(run), run.matches()))
-    + studies.flat_map(it => entries_of(it.title(), Setup.of_study(it.run), it.run.matches()))
+    + kept.flat_map(it => entries_of(it.title(), Setup.of_measurement(it.run), it.run.matches()))
 }
 
 fn entries_of(title: Str, setup: Setup, matches: [Match]) -> List<Entry> {
@@ -53,11 +53,11 @@ fn download(rows: [Entry]) {
   Files.download(File([sheet.take_text()], "color-matches.csv"))
 }
 
-pub view MatchLog(runs: [Run], studies: [Kept]) {
+pub view MatchLog(runs: [Run], kept: [Kept]) {
   // The table has no pager, so its one page is the largest that there can be.
   var query = data_table.Query { page_size: 0xffff_ffff }
 
-  live rows = entries(runs, studies)
+  live rows = entries(runs, kept)
   live columns = [
     data_table.column("plate", "Plate"),
     data_table.column("number", "Match"),

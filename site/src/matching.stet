@@ -1,4 +1,4 @@
-// A plate or a study while it's being matched.
+// A plate or a measurement while it's being matched.
 import icons { Icon }
 import ./patch_labels { PatchLabels }
 import ./picture { Picture }

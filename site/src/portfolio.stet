@@ -1,22 +1,27 @@
-// The studies that a reader has measured, and the one that has taken over her studio.
+// The measurements that a reader has kept, and the open one that has taken over her studio.
 import json { Json }
+import ./measurement { Measurement }
 import ./run { Notch }
-import ./study_run { StudyRun }
 
-pub data Kept { key number: Int, run: StudyRun }
+// A bridged measurement, under the number that it has in the results.
+pub data Kept { key number: Int, run: Measurement }
 
 pub Kept is Json
 
 pub fn Kept.title(self) -> Text { "Study {@number}" }
 
-pub type Portfolio { pub readonly open: StudyRun?, pub readonly kept: List<Kept>, next_number: Int }
-  // The results have only studies whose answers have been shown.
-  claim every study in @kept { study.run.is_bridged }
+pub type Portfolio {
+  pub readonly open: Measurement?,
+  pub readonly kept: List<Kept>,
+  next_number: Int,
+}
+  // The results have only measurements whose answers have been shown.
+  claim every it in @kept { it.run.is_bridged }
   // No number is used twice.
-  claim every study in @kept { study.number < @next_number }
+  claim every it in @kept { it.number < @next_number }
   claim every i in 1..@kept.size { @kept[i - 1].number < @kept[i].number }
   claim every method { @next_number >= (old self).next_number }
-  // A kept study never changes, and only removing it takes it away.
+  // A kept measurement never changes, and only removing it takes it away.
   claim every method except [remove] { @kept.starts_with((old self).kept) }
   // Only abandoning an unbridged measurement takes away its colors or its sliders, and only that
   // or "Take back" takes a match.
@@ -41,25 +46,25 @@ pub Portfolio is Json
 pub fn Portfolio.new() -> Portfolio { Portfolio { open: none, kept: [], next_number: 1 } }
 
 // If another tab has begun a measurement first, that one stays.
-pub fn Portfolio.begin(edit self, study: StudyRun) {
-  claim @open == (old @open else study)
+pub fn Portfolio.begin(edit self, measurement: Measurement) {
+  claim @open == (old @open else measurement)
 
-  if @open is none { @open = study }
+  if @open is none { @open = measurement }
 }
 
 // Here and below, `seen` is what the reader was looking at. If another tab has changed that since,
 // nothing happens.
-pub fn Portfolio.submit(edit self, seen: StudyRun, notch: Notch) {
+pub fn Portfolio.submit(edit self, seen: Measurement, notch: Notch) {
   claim if old @open == seen and not seen.is_complete() {
     @open is some(now) and now.submitted == seen.submitted + [notch] and @kept == old @kept
   } else {
     identical(self, old self)
   }
 
-  if edit @open is some(study) and study == seen { study.submit(notch) }
+  if edit @open is some(measurement) and measurement == seen { measurement.submit(notch) }
 }
 
-pub fn Portfolio.take_back(edit self, seen: StudyRun) {
+pub fn Portfolio.take_back(edit self, seen: Measurement) {
   claim identical(self, Portfolio { ..old self, open: @open })
   claim if old @open == seen and seen.can_take_back() {
     @open is some(now)
@@ -69,10 +74,10 @@ pub fn Portfolio.take_back(edit self, seen: StudyRun) {
     identical(self, old self)
   }
 
-  if edit @open is some(study) and study == seen { study.take_back() }
+  if edit @open is some(measurement) and measurement == seen { measurement.take_back() }
 }
 
-pub fn Portfolio.draw_out_bridge(edit self, seen: StudyRun) {
+pub fn Portfolio.draw_out_bridge(edit self, seen: Measurement) {
   claim identical(self, Portfolio { ..old self, open: @open })
   claim if old @open == seen {
     @open is some(now) and not now.is_bridge_unseen and now.is_bridged == seen.is_bridged
@@ -80,10 +85,10 @@ pub fn Portfolio.draw_out_bridge(edit self, seen: StudyRun) {
     identical(self, old self)
   }
 
-  if edit @open is some(study) and study == seen { study.draw_out_bridge() }
+  if edit @open is some(measurement) and measurement == seen { measurement.draw_out_bridge() }
 }
 
-pub fn Portfolio.lay_bridge(edit self, seen: StudyRun) {
+pub fn Portfolio.lay_bridge(edit self, seen: Measurement) {
   claim if old @open == seen and seen.is_complete() and not seen.is_bridged {
     @open is some(now)
       and now.is_bridged
@@ -94,14 +99,14 @@ pub fn Portfolio.lay_bridge(edit self, seen: StudyRun) {
   }
 
   if @open != seen or not seen.is_complete() or seen.is_bridged { return }
-  var study = seen
-  study.lay_bridge()
-  @open = study
-  @kept.push(Kept { number: @next_number, run: study })
+  var measurement = seen
+  measurement.lay_bridge()
+  @open = measurement
+  @kept.push(Kept { number: @next_number, run: measurement })
   @next_number += 1
 }
 
-pub fn Portfolio.abandon(edit self, seen: StudyRun) {
+pub fn Portfolio.abandon(edit self, seen: Measurement) {
   claim if old @open == seen and not seen.is_bridged {
     @open is none
   } else {
@@ -112,7 +117,7 @@ pub fn Portfolio.abandon(edit self, seen: StudyRun) {
 }
 
 // Gives the studio back, once the bridge has been laid.
-pub fn Portfolio.close(edit self, seen: StudyRun) {
+pub fn Portfolio.close(edit self, seen: Measurement) {
   claim if old @open == seen and seen.is_bridged {
     @open is none
   } else {
@@ -124,12 +129,12 @@ pub fn Portfolio.close(edit self, seen: StudyRun) {
 
 // If its finding is still open in the studio, that goes too.
 pub fn Portfolio.remove(edit self, seen: Kept) {
-  claim @kept == (old @kept).filter(study => study != seen)
+  claim @kept == (old @kept).filter(it => it != seen)
 
   @close(seen.run)
   prove every later in 0..@kept.size {
     every earlier in 0..later { @kept[earlier].number < @kept[later].number }
   }
 
-  @kept.retain(study => study != seen)
+  @kept.retain(it => it != seen)
 }

@@ -1,6 +1,6 @@
-import ./study_run { deal }
+import ./measurement { deal }
 
-fn on_show(portfolio: Portfolio) -> StudyRun { portfolio.open else panic("nothing is open") }
+fn on_show(portfolio: Portfolio) -> Measurement { portfolio.open else panic("nothing is open") }
 
 fn finish(edit portfolio: Portfolio, paint: Str) {
   portfolio.begin(deal(paint))

@@ -1,36 +1,36 @@
 // What the finished plates add up to.
 import ./essays
 import ./finding { figures, in_a_list }
-import ./run { Match, Run }
 import ./plate { Plate }
+import ./run { Match, Run }
 import ./tally { Tally, pull }
 
-pub data Measurement { plate: Plate, tally: Tally }
+pub data PlateResult { plate: Plate, tally: Tally }
 
 // A plate counts once its matches have been repeated and its bridge has been laid.
-pub fn measurement(run: Run) -> Measurement? {
+pub fn PlateResult.of(run: Run) -> PlateResult? {
   claim (result is not none) == (run.is_bridged and run.submitted.size == 6)
   claim if result is some(found) {
     found.plate == run.plate and Tally.of(run.matches()) == found.tally
   }
 
   if not run.is_bridged { return none }
-  Measurement { plate: run.plate, tally: try Tally.of(run.matches()) }
+  PlateResult { plate: run.plate, tally: try Tally.of(run.matches()) }
 }
 
-fn Measurement.is_effect(self) -> Bool { @tally.verdict() != :no_claim }
+fn PlateResult.is_effect(self) -> Bool { @tally.verdict() != :no_claim }
 
 // The match that's nearest to the bias, which can stand for all six.
 pub fn typical_match(matches: [Match], tally: Tally) -> Match? {
   matches.min_by(made => (6 * pull(made) - tally.pulls.sum()).abs())
 }
 
-pub fn headline(measured: [Measurement], has_studies: Bool) -> Text {
+pub fn headline(measured: [PlateResult], has_kept: Bool) -> Text {
   spec fooled = measured.count(it => it.tally.verdict() != :no_claim)
   claim if fooled > 0 {
     result
       == "The surroundings fooled you on {fooled} of {measured.size.with_noun("plate", "plates")}."
-  } else if measured.is_empty() and has_studies {
+  } else if measured.is_empty() and has_kept {
     result == "None of the four plates is measured yet."
   } else if measured.is_empty() {
     result == "Nothing is measured yet."
@@ -38,14 +38,14 @@ pub fn headline(measured: [Measurement], has_studies: Bool) -> Text {
     result == "Your matches don't show that you were fooled."
   }
 
-  if measured.is_empty() and has_studies { return "None of the four plates is measured yet." }
+  if measured.is_empty() and has_kept { return "None of the four plates is measured yet." }
   if measured.is_empty() { return "Nothing is measured yet." }
   effects = measured.count(it => it.is_effect())
   if effects == 0 { return "Your matches don't show that you were fooled." }
   "The surroundings fooled you on {effects} of {measured.size.with_noun("plate", "plates")}."
 }
 
-pub fn summary(measured: [Measurement]) -> Text {
+pub fn summary(measured: [PlateResult]) -> Text {
   spec fooled = measured.filter(it => it.tally.verdict() != :no_claim)
   spec others = measured.filter(it => it.tally.verdict() == :no_claim)
   claim if fooled.is_empty() and not others.is_empty() { result == nothing_claimed(others) }
@@ -69,7 +69,7 @@ pub fn summary(measured: [Measurement]) -> Text {
   sentences.join(" ")
 }
 
-fn largest_effect(effects: [Measurement]) -> Text? {
+fn largest_effect(effects: [PlateResult]) -> Text? {
   proved require every it in effects { it.tally.verdict() != :no_claim }
   claim (result is none) == effects.is_empty()
   claim if result is some(sentence) {
@@ -87,7 +87,7 @@ fn largest_effect(effects: [Measurement]) -> Text? {
   moved_you(largest, effects.size > 1 and leaders == 1)
 }
 
-fn moved_you(largest: Measurement, is_furthest: Bool) -> Text {
+fn moved_you(largest: PlateResult, is_furthest: Bool) -> Text {
   proved require largest.tally.verdict() != :no_claim
 
   shown = figures(largest.tally)
@@ -95,7 +95,7 @@ fn moved_you(largest: Measurement, is_furthest: Bool) -> Text {
   "{essays.terms(largest.plate).culprit} moved you{furthest} {shown.bias} steps, against a scatter of {shown.scatter}."
 }
 
-fn nothing_claimed(unclaimed: [Measurement]) -> Text {
+fn nothing_claimed(unclaimed: [PlateResult]) -> Text {
   titles = in_a_list(unclaimed.map(it => "“{it.plate.title}”"))
   "On {titles} your bias was no larger than your scatter, so nothing is claimed there."
 }

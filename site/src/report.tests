@@ -1,7 +1,7 @@
 // A plate with this bias, and a scatter of exactly 2.
-fn biased(plate: Plate, bias: Int) -> Measurement {
+fn biased(plate: Plate, bias: Int) -> PlateResult {
   tally = Tally { pulls: [bias - 2, bias - 2, bias, bias, bias + 2, bias + 2] }
-  Measurement { plate, tally }
+  PlateResult { plate, tally }
 }
 
 test "biases that only reach their scatter are summed up as nothing" {

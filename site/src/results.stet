@@ -1,4 +1,4 @@
-// Every plate's result, side by side, and then each measured study's.
+// Every plate's result, side by side, and then each kept measurement's.
 import colors { Color }
 import ./advice { Advice }
 import ./chart { Chart, extent_of }
@@ -6,7 +6,7 @@ import ./finding { Finding }
 import ./match_log { MatchLog }
 import ./picture { Picture }
 import ./portfolio { Kept }
-import ./report
+import ./report { PlateResult }
 import ./run { Match, Run }
 import ./screen
 import ./session
@@ -14,30 +14,30 @@ import ./setup { Setup }
 import ./tally { Tally }
 
 pub view Results() {
-  live measured = session.notebook.runs.filter_map(run => report.measurement(run))
+  live measured = session.notebook.runs.filter_map(run => PlateResult.of(run))
 
-  studies = session.portfolio.kept
-  extent = extent_of(@measured.map(it => it.tally) + studies.map(it => Tally.of_study(it.run)))
+  kept = session.portfolio.kept
+  extent = extent_of(@measured.map(it => it.tally) + kept.map(it => Tally.of_measurement(it.run)))
 
   <div class="results">
     <header class="prose summary">
-      <h2>{report.headline(@measured, not studies.is_empty())}</h2>
+      <h2>{report.headline(@measured, not kept.is_empty())}</h2>
       <p>{report.summary(@measured)}</p>
     </header>
     <div class="plates">
       for run in session.notebook.runs if run.plate.match_count > 1 key run.plate.name {
         <article id="result-{run.plate.name}">
           <h3>{run.plate.title}</h3>
-          if report.measurement(run) is some(found) {
+          if PlateResult.of(run) is some(found) {
             <Finished run={run} tally={found.tally} extent={extent}/>
           } else {
             <Unfinished run={run}/>
           }
         </article>
       }
-      for kept in studies { <StudyCard kept={kept} extent={extent}/> }
+      for it in kept { <KeptCard kept={it} extent={extent}/> }
     </div>
-    <MatchLog runs={session.notebook.runs} studies={studies}/>
+    <MatchLog runs={session.notebook.runs} kept={kept}/>
     <Method/>
     <div class="onward">
       <button class="primary" on.click={screen.go(:studio)}>"Next: Studio"</button>
@@ -54,23 +54,23 @@ view Finished(run: Run, tally: Tally, extent: Int) {
   <Verdict finding={Finding.of(run.plate, run.matches())}/>
 }
 
-view StudyCard(kept: Kept, extent: Int) {
-  study = kept.run
-  (setup, tally) = (Setup.of_study(study), Tally.of_study(study))
-  advised = Advice.of(study.paint, study.axis, tally)
+view KeptCard(kept: Kept, extent: Int) {
+  measurement = kept.run
+  (setup, tally) = (Setup.of_measurement(measurement), Tally.of_measurement(measurement))
+  advised = Advice.of(measurement.paint, measurement.axis, tally)
 
   <article id="study-{kept.number}">
-    <header><h3>{kept.title()}</h3><p class="aside">{study.axis.title}</p></header>
+    <header><h3>{kept.title()}</h3><p class="aside">{measurement.axis.title}</p></header>
     if advised is :change_to(color) {
       <Pair setup={setup} right={color} caption="Your paint, and the color to use."/>
     } else {
-      <TypicalMatch setup={setup} matches={study.matches()} tally={tally}/>
+      <TypicalMatch setup={setup} matches={measurement.matches()} tally={tally}/>
     }
     <Chart tally={tally} scale={setup.scale} extent={extent}/>
-    <Verdict finding={Finding.of_study(study)}/>
-    <p class="advice">{advised.sentence(study.paint, study.scene)}</p>
+    <Verdict finding={Finding.of_measurement(measurement)}/>
+    <p class="advice">{advised.sentence(measurement.paint, measurement.scene)}</p>
     <div>
-      <button aria-label="Remove {kept.title()}" on.click={session.remove_study(kept)}>
+      <button aria-label="Remove {kept.title()}" on.click={session.remove_kept(kept)}>
         "Remove"
       </button>
     </div>

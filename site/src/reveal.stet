@@ -1,4 +1,4 @@
-// A plate or a study once its matches are in: first the bridge, and then what it showed.
+// A plate or a measurement once its matches are in: first the bridge, and then what it showed.
 import ./bridge_handle { BridgeHandle }
 import ./chart { Chart, extent_of }
 import ./finding { Finding }

@@ -3,11 +3,11 @@
 import json
 import storage
 import widgets/dialog
+import ./measurement { Measurement }
 import ./notebook { Notebook }
 import ./plate { Plate }
 import ./portfolio { Kept, Portfolio }
 import ./run { Notch, Run }
-import ./study_run { StudyRun }
 
 // While no notebook can be read, one is dealt from a seed that tabs and reloads share. Saving that
 // deal instead would replace text that may be another version's results.
@@ -58,16 +58,16 @@ fn write_over(key: Str, text: Str) {
   if is_copied { _ = Storage.set(:local, key, text) }
 }
 
-pub fn submit(seen: Run, notch: Notch) {
+pub fn submit_to_plate(seen: Run, notch: Notch) {
   @store.change(it => it.submit(seen, notch))
   replace_what_is_unreadable()
 }
 
-pub fn take_back(seen: Run) { @store.change(it => it.take_back(seen)) }
+pub fn take_back_from_plate(seen: Run) { @store.change(it => it.take_back(seen)) }
 
-pub fn draw_out_bridge(plate: Plate) { @store.change(it => it.draw_out_bridge(plate)) }
+pub fn draw_out_plate_bridge(plate: Plate) { @store.change(it => it.draw_out_bridge(plate)) }
 
-pub fn lay_bridge(plate: Plate) { @store.change(it => it.lay_bridge(plate)) }
+pub fn lay_plate_bridge(plate: Plate) { @store.change(it => it.lay_bridge(plate)) }
 
 pub action try_again(seen: Run) {
   skip if running
@@ -79,25 +79,31 @@ pub action try_again(seen: Run) {
   }
 }
 
-pub fn begin_study(study: StudyRun) { @portfolio_store.change(it => it.begin(study)) }
+pub fn begin_measurement(measurement: Measurement) {
+  @portfolio_store.change(it => it.begin(measurement))
+}
 
-pub fn submit_to_study(seen: StudyRun, notch: Notch) {
+pub fn submit_to_measurement(seen: Measurement, notch: Notch) {
   @portfolio_store.change(it => it.submit(seen, notch))
   replace_what_is_unreadable()
 }
 
-pub fn take_back_from_study(seen: StudyRun) { @portfolio_store.change(it => it.take_back(seen)) }
+pub fn take_back_from_measurement(seen: Measurement) {
+  @portfolio_store.change(it => it.take_back(seen))
+}
 
-pub fn draw_out_study_bridge(seen: StudyRun) {
+pub fn draw_out_measurement_bridge(seen: Measurement) {
   @portfolio_store.change(it => it.draw_out_bridge(seen))
 }
 
-pub fn bridge_study(seen: StudyRun) { @portfolio_store.change(it => it.lay_bridge(seen)) }
+pub fn lay_measurement_bridge(seen: Measurement) {
+  @portfolio_store.change(it => it.lay_bridge(seen))
+}
 
-pub fn close_study(seen: StudyRun) { @portfolio_store.change(it => it.close(seen)) }
+pub fn close_measurement(seen: Measurement) { @portfolio_store.change(it => it.close(seen)) }
 
 // Returns false if the reader would rather not.
-pub fn abandon_study(seen: StudyRun) -> Bool {
+pub fn abandon_measurement(seen: Measurement) -> Bool {
   is_sure = await dialog.confirm(
     "Abandon this measurement?",
     detail: "Its matches will be discarded. Your study stays in the studio.",
@@ -108,7 +114,7 @@ pub fn abandon_study(seen: StudyRun) -> Bool {
   is_sure
 }
 
-pub action remove_study(seen: Kept) {
+pub action remove_kept(seen: Kept) {
   skip if running
 
   is_sure = await dialog.confirm(

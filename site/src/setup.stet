@@ -1,14 +1,14 @@
 // What the page needs to put a run on show, whether it's of a plate or of the reader's own study.
 import colors { Color }
 import ./essays
+import ./measurement { Measurement, match_count }
 import ./run { Run }
 import ./scale { Scale }
 import ./scene { Scene, scene_for }
-import ./study_run { StudyRun }
 
 // A deal and the matches made so far. A tab can sleep through any number of changes, so a view that
 // keeps anything about a run has this as its key.
-pub type Attempt = of_plate(Run) | of_study(StudyRun)
+pub type Attempt = of_plate(Run) | of_measurement(Measurement)
 
 // `places` say where the reference is in the first match, and once the surroundings are swapped.
 pub data Setup {
@@ -32,15 +32,15 @@ pub fn Setup.of(run: Run) -> Setup {
   }
 }
 
-pub fn Setup.of_study(study: StudyRun) -> Setup {
-  claim result.reference == study.paint and result.scene == study.scene
+pub fn Setup.of_measurement(measurement: Measurement) -> Setup {
+  claim result.reference == measurement.paint and result.scene == measurement.scene
 
   Setup {
-    attempt: :of_study(study.without_bridge()),
-    scene: study.scene,
-    scale: study.scale(),
-    reference: study.paint,
-    match_count: study_run.match_count,
-    places: essays.study_places(study.scene),
+    attempt: :of_measurement(measurement.without_bridge()),
+    scene: measurement.scene,
+    scale: measurement.scale(),
+    reference: measurement.paint,
+    match_count,
+    places: essays.study_places(measurement.scene),
   }
 }

@@ -5,6 +5,7 @@ import storage
 import widgets/dialog
 import ./axis { Axis }
 import ./bridge_handle { BridgeHandle }
+import ./measurement { Measurement }
 import ./measuring { Measuring }
 import ./patch_labels { PatchLabels }
 import ./picture { Picture }
@@ -12,9 +13,8 @@ import ./refusal { Refusal }
 import ./scene { Layout, Scene, hex }
 import ./screen
 import ./session
-import ./study_run { StudyRun }
 
-table Idea | title: Str | layout: Layout | patch: Str | first: Str | second: Str {
+table Idea | title: Str | layout: Layout | paint: Str | first: Str | second: Str {
   ochre    | "Ochre"    | :grounds       | "#b98a3e"  | "#2f7fa6"  | "#f7a41d"
   moss     | "Moss"     | :grounds       | "#93a061"  | "#1f6b52"  | "#f0dc4e"
   plum     | "Plum"     | :grounds       | "#94689c"  | "#3a1a5c"  | "#d9c3cf"
@@ -23,6 +23,7 @@ table Idea | title: Str | layout: Layout | patch: Str | first: Str | second: Str
   dusk     | "Dusk"     | :floor         | "#7a665c"  | "#7a665c"  | "#f4ccb8"
 }
 
+// What the reader has chosen in the studio. A measurement has its own copy of these colors.
 data Study {
   layout: Layout,
   paint: Color,
@@ -39,7 +40,7 @@ fn Study.scene(self) -> Scene { Scene { layout: @layout, first: @first, second: 
 fn Study.colors(self) -> [Color; 3] { [@paint, @first, @second] }
 
 fn Idea.study(self) -> Study {
-  Study { layout: @layout, paint: hex(@patch), first: hex(@first), second: hex(@second) }
+  Study { layout: @layout, paint: hex(@paint), first: hex(@first), second: hex(@second) }
 }
 
 live store = storage.slot("study", Idea.ochre.study())
@@ -59,7 +60,11 @@ action start_from(idea: Idea) {
 }
 
 pub view Studio() {
-  if session.portfolio.open is some(measured) { <Measuring study={measured}/> } else { <Painting/> }
+  if session.portfolio.open is some(measurement) {
+    <Measuring measurement={measurement}/>
+  } else {
+    <Painting/>
+  }
 }
 
 view Painting() {
@@ -148,7 +153,9 @@ view MeasureForm() {
   fn measure() {
     @refused = @obstacle
     if @obstacle is not none { return }
-    session.begin_study(StudyRun(@study.scene(), @study.paint, @study.axis, session.new_seed()))
+    session.begin_measurement(
+      Measurement(@study.scene(), @study.paint, @study.axis, session.new_seed())
+    )
     screen.go(:studio)
   }
 

@@ -1,7 +1,7 @@
 // Separates steady bias from shaky matching. The verdict is reached in whole numbers, so that no
 // rounding can tip it.
+import ./measurement { Measurement }
 import ./run { Match, Run }
-import ./study_run { StudyRun }
 
 // A miss, counted as positive if it went the way that the surroundings usually push.
 pub type Pull = Int where -100 <= it <= 100
@@ -31,11 +31,13 @@ pub fn Tally.of(matches: [Match]) -> Tally? {
   Tally { pulls: [pull(a), pull(b), pull(c), pull(d), pull(e), pull(f)] }
 }
 
-pub fn Tally.of_study(study: StudyRun) -> Tally {
-  require study.is_complete()
-  claim every i, made in study.matches() { result.misses()[i] == made.chosen - made.reference }
+pub fn Tally.of_measurement(measurement: Measurement) -> Tally {
+  require measurement.is_complete()
+  claim every i, made in measurement.matches() {
+    result.misses()[i] == made.chosen - made.reference
+  }
 
-  Tally.of(study.matches()) else panic("a complete study has six matches")
+  Tally.of(measurement.matches()) else panic("a complete study has six matches")
 }
 
 pub fn Tally.misses(self) -> [Int; 6] {

@@ -16,7 +16,7 @@ pub const match_count = 6
 data Slider { below: Int, above: Int, start: Int }
   where 0 <= below <= 50 and 0 <= above <= 50 and 0 <= start <= below + above <= run.last_notch
 
-pub type StudyRun {
+pub type Measurement {
   pub readonly scene: Scene,
   pub readonly paint: Color,
   pub readonly axis: Axis,
@@ -33,9 +33,9 @@ pub type StudyRun {
   // A measurement keeps exactly the colors that the reader chose.
   claim every method { @has_same_deal(old self) }
 
-pub StudyRun is Json
+pub Measurement is Json
 
-pub fn StudyRun.new(scene: Scene, paint: Color, axis: Axis, seed: Int) -> StudyRun {
+pub fn Measurement.new(scene: Scene, paint: Color, axis: Axis, seed: Int) -> Measurement {
   require Refusal.of(scene, paint, axis) is none
   spec space = axis.room(paint)
   claim result.scene == scene and result.paint == paint and result.axis == axis
@@ -61,7 +61,7 @@ pub fn StudyRun.new(scene: Scene, paint: Color, axis: Axis, seed: Int) -> StudyR
   var rng = random.new(seed)
   room = axis.room(paint)
   sliders = List.filled_by(match_count, index => deal_slider(index, room, edit rng))
-  StudyRun { scene, paint, axis, sliders }
+  Measurement { scene, paint, axis, sliders }
 }
 
 spec fn reaches_well(reach: Int, room: Int) -> Bool {
@@ -92,7 +92,7 @@ fn deal_slider(index: Int, room: Room, edit rng: Rng) -> Slider {
 }
 
 // Whether two runs have the same colors, scale and sliders.
-pub spec fn StudyRun.has_same_deal(self, other: StudyRun) -> Bool {
+pub spec fn Measurement.has_same_deal(self, other: Measurement) -> Bool {
   @scene == other.scene
     and @paint == other.paint
     and @axis == other.axis
@@ -100,20 +100,20 @@ pub spec fn StudyRun.has_same_deal(self, other: StudyRun) -> Bool {
 }
 
 // As for a plate's run.
-pub fn StudyRun.without_bridge(self) -> StudyRun {
-  StudyRun { ..self, is_bridged: false, is_bridge_unseen: false }
+pub fn Measurement.without_bridge(self) -> Measurement {
+  Measurement { ..self, is_bridged: false, is_bridge_unseen: false }
 }
 
-pub fn StudyRun.scale(self) -> Scale {
+pub fn Measurement.scale(self) -> Scale {
   // The true match is her exact paint.
   claim result.color(paint_level) == @paint
 
   :through(@paint, @axis)
 }
 
-pub fn StudyRun.is_complete(self) -> Bool { @submitted.size == match_count }
+pub fn Measurement.is_complete(self) -> Bool { @submitted.size == match_count }
 
-pub fn StudyRun.question(self) -> Question? {
+pub fn Measurement.question(self) -> Question? {
   claim (result is none) == (@submitted.size == 6)
   claim if result is some(asked) {
     dealt = @sliders[@submitted.size]
@@ -132,9 +132,9 @@ pub fn StudyRun.question(self) -> Question? {
   }
 }
 
-pub fn StudyRun.submit(edit self, notch: Notch) {
+pub fn Measurement.submit(edit self, notch: Notch) {
   require if @question() is some(asked) { notch <= asked.last }
-  claim identical(self, StudyRun {
+  claim identical(self, Measurement {
     ..old self,
     submitted: @submitted,
     is_bridge_unseen: @is_bridge_unseen,
@@ -151,7 +151,7 @@ pub fn StudyRun.submit(edit self, notch: Notch) {
   @is_bridge_unseen = @is_complete()
 }
 
-pub fn StudyRun.can_take_back(self) -> Bool {
+pub fn Measurement.can_take_back(self) -> Bool {
   claim if @question() is some(asked) {
     result == (asked.index > 0)
   } else {
@@ -163,8 +163,8 @@ pub fn StudyRun.can_take_back(self) -> Bool {
   if @is_complete() { @is_bridge_unseen } else { not @submitted.is_empty() }
 }
 
-pub fn StudyRun.take_back(edit self) {
-  claim identical(self, StudyRun { ..old self, submitted: @submitted, is_bridge_unseen: false })
+pub fn Measurement.take_back(edit self) {
+  claim identical(self, Measurement { ..old self, submitted: @submitted, is_bridge_unseen: false })
   claim if old @can_take_back() {
     @submitted == (old @submitted)[..old @submitted.size - 1]
   } else {
@@ -177,7 +177,7 @@ pub fn StudyRun.take_back(edit self) {
 }
 
 // This is empty until the sixth match is in.
-pub fn StudyRun.matches(self) -> List<Match> {
+pub fn Measurement.matches(self) -> List<Match> {
   claim result.size == if @submitted.size < 6 { 0 } else { 6 }
   claim every i in 0..result.size {
     result[i].reference == paint_level
@@ -197,14 +197,14 @@ pub fn StudyRun.matches(self) -> List<Match> {
   })
 }
 
-pub fn StudyRun.draw_out_bridge(edit self) {
-  claim identical(self, StudyRun { ..old self, is_bridge_unseen: false })
+pub fn Measurement.draw_out_bridge(edit self) {
+  claim identical(self, Measurement { ..old self, is_bridge_unseen: false })
 
   @is_bridge_unseen = false
 }
 
-pub fn StudyRun.lay_bridge(edit self) {
-  claim identical(self, StudyRun {
+pub fn Measurement.lay_bridge(edit self) {
+  claim identical(self, Measurement {
     ..old self,
     is_bridged: old @is_complete(),
     is_bridge_unseen: false,
@@ -215,13 +215,13 @@ pub fn StudyRun.lay_bridge(edit self) {
 }
 
 // Whichever match she slips on, taking it back leaves the measurement just as it was.
-pub proof fn a_slip_leaves_no_trace_in_a_study(study: StudyRun, slip: Notch) {
-  require study.question() is some(asked) and slip <= asked.last
-  claim identical(slipped_and_taken_back(study, slip), study)
+pub proof fn a_slip_leaves_no_trace_in_a_measurement(measurement: Measurement, slip: Notch) {
+  require measurement.question() is some(asked) and slip <= asked.last
+  claim identical(slipped_and_taken_back(measurement, slip), measurement)
 }
 
-spec fn slipped_and_taken_back(study: StudyRun, slip: Notch) -> StudyRun {
-  var later = study
+spec fn slipped_and_taken_back(measurement: Measurement, slip: Notch) -> Measurement {
+  var later = measurement
   later.submit(slip)
   later.take_back()
   later

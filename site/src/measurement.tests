@@ -2,23 +2,23 @@ import ./scene { hex }
 
 const company = Scene { layout: :grounds, first: hex("#2f7fa6"), second: hex("#f7a41d") }
 
-pub fn deal(paint: Str, seed: Int = 1) -> StudyRun {
-  StudyRun(company, hex(paint), :lightness, seed)
+pub fn deal(paint: Str, seed: Int = 1) -> Measurement {
+  Measurement(company, hex(paint), :lightness, seed)
 }
 
 test "the matches come out once the sixth is in, each as it was on show" (seed: Int) {
-  var study = deal("#b98a3e", seed), shown = List<Int>()
-  while study.question() is some(question) {
-    study.lay_bridge()
-    expect study.matches().is_empty() and not study.is_bridged
+  var measurement = deal("#b98a3e", seed), shown = List<Int>()
+  while measurement.question() is some(question) {
+    measurement.lay_bridge()
+    expect measurement.matches().is_empty() and not measurement.is_bridged
     notch = [0, 1, 30, question.last - 1, question.last, question.start][question.index]
     shown.push(question.level_at(notch))
-    study.submit(notch)
+    measurement.submit(notch)
   }
 
-  expect study.matches().map(it => Int(it.chosen)) == shown
-  expect study.matches().map(it => it.is_swapped) == [false, true, false, true, false, true]
-  expect study.matches().map(it => it.is_at_end) == [true, false, false, false, true, false]
+  expect measurement.matches().map(it => Int(it.chosen)) == shown
+  expect measurement.matches().map(it => it.is_swapped) == [false, true, false, true, false, true]
+  expect measurement.matches().map(it => it.is_at_end) == [true, false, false, false, true, false]
 }
 
 test "a paint with just enough room gets sliders that stay on its scale" (seed: Int) {
