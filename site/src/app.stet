@@ -75,7 +75,7 @@ view PlateScreen(plate: Plate) {
   <p class="plate-name">{plate.title}</p>
   if run.question() is some(question) {
     <Matching
-      setup={Setup.of(run)}
+      setup={Setup.of_plate(run)}
       question={question}
       on.submit={session.submit_to_plate(run, value)}
       on.take_back={session.take_back_from_plate(run)}
@@ -88,9 +88,9 @@ view PlateScreen(plate: Plate) {
     </Matching>
   } else {
     <Reveal
-      setup={Setup.of(run)}
+      setup={Setup.of_plate(run)}
       matches={run.matches()}
-      finding={Finding.of(plate, run.matches())}
+      finding={Finding.of_plate(plate, run.matches())}
       is_bridged={run.is_bridged}
       can_take_back={run.can_take_back()}
       on.take_back={session.take_back_from_plate(run)}

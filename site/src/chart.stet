@@ -1,6 +1,6 @@
 // The verdict as a picture. There's an effect if the bias's bar gets out of the scatter's band.
 import ./finding { figures, lean_text }
-import ./plate { is_swapped }
+import ./run { is_swapped }
 import ./scale { Scale }
 import ./tally { Tally }
 

@@ -8,7 +8,7 @@ import ./tally { Tally, mean_exceeds_scatter }
 
 pub data Finding { headline: Text, account: Text, conclusion: Text, caveat: Text? = none }
 
-pub fn Finding.of(plate: Plate, matches: [Match]) -> Finding {
+pub fn Finding.of_plate(plate: Plate, matches: [Match]) -> Finding {
   require not matches.is_empty()
   claim if Tally.of(matches) is some(found) and found.verdict() == :no_claim {
     result.headline == "No effect to claim here."

@@ -8,7 +8,7 @@ fn finding_for(plate: Plate, misses: [Int]) -> Finding {
     is_at_end: false,
   })
 
-  Finding.of(plate, matches)
+  Finding.of_plate(plate, matches)
 }
 
 expect finding_for(:first_look, [30]).headline == "Yours is 30 steps lighter."

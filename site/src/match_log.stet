@@ -4,8 +4,9 @@ import csv
 import fields
 import extra/data_table
 import ./finding { miss_text }
+import ./plate_run { PlateRun }
 import ./portfolio { Kept }
-import ./run { Match, Run }
+import ./run { Match }
 import ./scene { hex }
 import ./setup { Setup }
 
@@ -22,9 +23,9 @@ data Entry {
 Entry is fields.Fields
 Entry is csv.Csv
 
-fn entries(runs: [Run], kept: [Kept]) -> List<Entry> {
+fn entries(runs: [PlateRun], kept: [Kept]) -> List<Entry> {
   bridged = runs.filter(run => run.is_bridged)
-  bridged.flat_map(run => entries_of(run.plate.title, Setup.of(run), run.matches()))
+  bridged.flat_map(run => entries_of(run.plate.title, Setup.of_plate(run), run.matches()))
     + kept.flat_map(it => entries_of(it.title(), Setup.of_measurement(it.run), it.run.matches()))
 }
 
@@ -53,7 +54,7 @@ fn download(rows: [Entry]) {
   Files.download(File([sheet.take_text()], "color-matches.csv"))
 }
 
-pub view MatchLog(runs: [Run], kept: [Kept]) {
+pub view MatchLog(runs: [PlateRun], kept: [Kept]) {
   // The table has no pager, so its one page is the largest that there can be.
   var query = data_table.Query { page_size: 0xffff_ffff }
 

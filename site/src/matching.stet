@@ -2,8 +2,7 @@
 import icons { Icon }
 import ./patch_labels { PatchLabels }
 import ./picture { Picture }
-import ./plate { is_swapped }
-import ./run { Notch, Question }
+import ./run { Notch, Question, is_swapped }
 import ./setup { Setup }
 import ./take_back { TakeBack }
 

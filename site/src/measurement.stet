@@ -4,9 +4,8 @@ import colors { Color }
 import json { Json }
 import random { Rng }
 import ./axis { Axis, Room, distance }
-import ./plate { is_swapped }
 import ./refusal { Refusal }
-import ./run { Match, Notch, Question }
+import ./run { Match, Notch, Question, is_swapped }
 import ./scale { Scale, paint_level }
 import ./scene { Scene }
 

@@ -2,9 +2,10 @@
 import json { Json }
 import random
 import ./plate { Plate }
-import ./run { Notch, Run }
+import ./plate_run { PlateRun }
+import ./run { Notch }
 
-pub type Notebook { pub readonly runs: List<Run> }
+pub type Notebook { pub readonly runs: List<PlateRun> }
   claim @runs.size == Plate.all.size
   claim every i in 0..@runs.size { Int(@runs[i].plate) == i }
   // Only dealing again can change a reference's color, or its sliders.
@@ -39,12 +40,12 @@ pub fn Notebook.new(seed: Int) -> Notebook {
   Notebook { runs: Plate.all.map(plate => deal(plate, seed)) }
 }
 
-fn deal(plate: Plate, seed: Int) -> Run {
+fn deal(plate: Plate, seed: Int) -> PlateRun {
   var rng = random.stream(seed, Int(plate))
-  Run(plate, edit rng)
+  PlateRun(plate, edit rng)
 }
 
-pub fn Notebook.run(self, plate: Plate) -> read Run {
+pub fn Notebook.run(self, plate: Plate) -> read PlateRun {
   claim result.plate == plate
 
   @runs[Int(plate)]
@@ -52,7 +53,7 @@ pub fn Notebook.run(self, plate: Plate) -> read Run {
 
 // `seen` is the run that the reader was looking at. If another tab has moved it on since, her match
 // was made in other surroundings than the ones that it would be filed under, so it's dropped.
-pub fn Notebook.submit(edit self, seen: Run, notch: Notch) {
+pub fn Notebook.submit(edit self, seen: PlateRun, notch: Notch) {
   claim if old @run(seen.plate) == seen and not seen.is_complete() {
     @run(seen.plate).submitted == seen.submitted + [notch] and not @run(seen.plate).is_bridged
   } else {
@@ -68,7 +69,7 @@ pub fn Notebook.submit(edit self, seen: Run, notch: Notch) {
 
 // If another tab has changed the run since `seen`, its latest match may not be the one that she
 // meant, so nothing happens.
-pub fn Notebook.take_back(edit self, seen: Run) {
+pub fn Notebook.take_back(edit self, seen: PlateRun) {
   claim if old @run(seen.plate) == seen and seen.can_take_back() {
     @run(seen.plate).submitted == seen.submitted[..seen.submitted.size - 1]
   } else {
@@ -104,7 +105,7 @@ pub fn Notebook.lay_bridge(edit self, plate: Plate) {
 }
 
 // `seen` is the result that the reader agreed to erase, which another tab may have replaced since.
-pub fn Notebook.deal_again(edit self, seen: Run, seed: Int) {
+pub fn Notebook.deal_again(edit self, seen: PlateRun, seed: Int) {
   // The new run comes from the seed alone, so nothing is left of the answer that was seen.
   claim if old @run(seen.plate) == seen and seen.is_bridged {
     @run(seen.plate) == deal(seen.plate, seed)

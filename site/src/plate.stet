@@ -9,6 +9,3 @@ pub table Plate  | title: Str       | scale: Scale    | match_count: Int {
   stripes        | "Stripes"        | :jade           | 6
   shadow         | "Shadow"         | :gray           | 6
 }
-
-// The surroundings change sides for every second match. The reference stays on the left.
-pub fn is_swapped(match_index: Int) -> Bool { match_index % 2 == 1 }

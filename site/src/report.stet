@@ -2,13 +2,14 @@
 import ./essays
 import ./finding { figures, in_a_list }
 import ./plate { Plate }
-import ./run { Match, Run }
+import ./plate_run { PlateRun }
+import ./run { Match }
 import ./tally { Tally, pull }
 
 pub data PlateResult { plate: Plate, tally: Tally }
 
 // A plate counts once its matches have been repeated and its bridge has been laid.
-pub fn PlateResult.of(run: Run) -> PlateResult? {
+pub fn PlateResult.of(run: PlateRun) -> PlateResult? {
   claim (result is not none) == (run.is_bridged and run.submitted.size == 6)
   claim if result is some(found) {
     found.plate == run.plate and Tally.of(run.matches()) == found.tally

@@ -5,9 +5,10 @@ import ./chart { Chart, extent_of }
 import ./finding { Finding }
 import ./match_log { MatchLog }
 import ./picture { Picture }
+import ./plate_run { PlateRun }
 import ./portfolio { Kept }
 import ./report { PlateResult }
-import ./run { Match, Run }
+import ./run { Match }
 import ./screen
 import ./session
 import ./setup { Setup }
@@ -48,10 +49,10 @@ pub view Results() {
   </div>
 }
 
-view Finished(run: Run, tally: Tally, extent: Int) {
-  <TypicalMatch setup={Setup.of(run)} matches={run.matches()} tally={tally}/>
+view Finished(run: PlateRun, tally: Tally, extent: Int) {
+  <TypicalMatch setup={Setup.of_plate(run)} matches={run.matches()} tally={tally}/>
   <Chart tally={tally} scale={run.plate.scale} extent={extent}/>
-  <Verdict finding={Finding.of(run.plate, run.matches())}/>
+  <Verdict finding={Finding.of_plate(run.plate, run.matches())}/>
 }
 
 view KeptCard(kept: Kept, extent: Int) {
@@ -105,7 +106,7 @@ view Verdict(finding: Finding) {
   if finding.caveat is some(caveat) { <p class="aside">{caveat}</p> }
 }
 
-view Unfinished(run: Run) {
+view Unfinished(run: PlateRun) {
   <div class="blank">
     <p>
       if run.is_complete() {

@@ -6,8 +6,9 @@ import widgets/dialog
 import ./measurement { Measurement }
 import ./notebook { Notebook }
 import ./plate { Plate }
+import ./plate_run { PlateRun }
 import ./portfolio { Kept, Portfolio }
-import ./run { Notch, Run }
+import ./run { Notch }
 
 // While no notebook can be read, one is dealt from a seed that tabs and reloads share. Saving that
 // deal instead would replace text that may be another version's results.
@@ -58,18 +59,18 @@ fn write_over(key: Str, text: Str) {
   if is_copied { _ = Storage.set(:local, key, text) }
 }
 
-pub fn submit_to_plate(seen: Run, notch: Notch) {
+pub fn submit_to_plate(seen: PlateRun, notch: Notch) {
   @store.change(it => it.submit(seen, notch))
   replace_what_is_unreadable()
 }
 
-pub fn take_back_from_plate(seen: Run) { @store.change(it => it.take_back(seen)) }
+pub fn take_back_from_plate(seen: PlateRun) { @store.change(it => it.take_back(seen)) }
 
 pub fn draw_out_plate_bridge(plate: Plate) { @store.change(it => it.draw_out_bridge(plate)) }
 
 pub fn lay_plate_bridge(plate: Plate) { @store.change(it => it.lay_bridge(plate)) }
 
-pub action try_again(seen: Run) {
+pub action try_again(seen: PlateRun) {
   skip if running
 
   detail = "The reference will be drawn afresh, and your result for this plate erased."

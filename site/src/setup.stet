@@ -2,13 +2,13 @@
 import colors { Color }
 import ./essays
 import ./measurement { Measurement, match_count }
-import ./run { Run }
+import ./plate_run { PlateRun }
 import ./scale { Scale }
 import ./scene { Scene, scene_for }
 
 // A deal and the matches made so far. A tab can sleep through any number of changes, so a view that
 // keeps anything about a run has this as its key.
-pub type Attempt = of_plate(Run) | of_measurement(Measurement)
+pub type Attempt = of_plate(PlateRun) | of_measurement(Measurement)
 
 // `places` say where the reference is in the first match, and once the surroundings are swapped.
 pub data Setup {
@@ -20,7 +20,7 @@ pub data Setup {
   places: (Text, Text),
 }
 
-pub fn Setup.of(run: Run) -> Setup {
+pub fn Setup.of_plate(run: PlateRun) -> Setup {
   terms = essays.terms(run.plate)
   Setup {
     attempt: :of_plate(run.without_bridge()),

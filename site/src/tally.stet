@@ -1,7 +1,8 @@
 // Separates steady bias from shaky matching. The verdict is reached in whole numbers, so that no
 // rounding can tip it.
 import ./measurement { Measurement }
-import ./run { Match, Run }
+import ./plate_run { PlateRun }
+import ./run { Match }
 
 // A miss, counted as positive if it went the way that the surroundings usually push.
 pub type Pull = Int where -100 <= it <= 100
@@ -84,7 +85,7 @@ fn squared_gaps(a: Pull, b: Pull, c: Pull) -> Int {
 }
 
 // From the slider to the tally: its misses are the reader's own, in the order that she made them.
-pub proof fn a_tally_has_the_misses_that_were_made(run: Run) {
+pub proof fn a_tally_has_the_misses_that_were_made(run: PlateRun) {
   spec made = run.matches()
   claim if Tally.of(made) is some(tally) {
     every i in 0..6 { tally.misses()[i] == made[i].chosen - made[i].reference }

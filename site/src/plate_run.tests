@@ -1,11 +1,11 @@
-fn deal(plate: Plate, seed: Int) -> Run {
+fn deal(plate: Plate, seed: Int) -> PlateRun {
   var rng = random.new(seed)
-  Run(plate, edit rng)
+  PlateRun(plate, edit rng)
 }
 
 test "the matches come out together, once the last is in" {
   trials = [0, 10, 20, 24, 5, 15].map(lowest => Trial { lowest, start: 5 })
-  var run = Run { plate: :stripes, reference: 50, trials }
+  var run = PlateRun { plate: :stripes, reference: 50, trials }
   for notch in [60, 31, 76, 0, 45, 33] {
     run.lay_bridge()
     expect run.matches().is_empty() and not run.is_bridged
