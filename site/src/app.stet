@@ -61,7 +61,7 @@ view TabLabel(item: Screen) {
       style.color="{scene.first}"
       style.background-color="{scene.second}"
     >
-      if session.notebook.run(plate).is_bridged {
+      if session.notebook.run(plate).progress().is_bridged {
         <Icon name={icons.check}/><span class="sr-only">"Done: "</span>
       }
     </span>
@@ -91,7 +91,7 @@ view PlateScreen(plate: Plate) {
       setup={Setup.of_plate(run)}
       matches={run.matches()}
       finding={Finding.of_plate(plate, run.matches())}
-      is_bridged={run.is_bridged}
+      is_bridged={run.progress().is_bridged}
       can_take_back={run.can_take_back()}
       on.take_back={session.take_back_from_plate(run)}
       on.draw_out={session.draw_out_plate_bridge(plate)}

@@ -99,7 +99,7 @@ test "a reader who compares the two figures reaches the page's verdict" (tally: 
 fn study_finding(misses: [Int]) -> Finding {
   var measurement = deal("#b98a3e")
   while measurement.question() is some(asked) {
-    measurement.submit(50 - asked.lowest + misses[asked.index])
+    measurement.apply(:submit(50 - asked.lowest + misses[asked.index]))
   }
 
   Finding.of_measurement(measurement)

@@ -24,7 +24,7 @@ Entry is fields.Fields
 Entry is csv.Csv
 
 fn entries(runs: [PlateRun], kept: [Kept]) -> List<Entry> {
-  bridged = runs.filter(run => run.is_bridged)
+  bridged = runs.filter(run => run.progress().is_bridged)
   bridged.flat_map(run => entries_of(run.plate.title, Setup.of_plate(run), run.matches()))
     + kept.flat_map(it => entries_of(it.title(), Setup.of_measurement(it.run), it.run.matches()))
 }

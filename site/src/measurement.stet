@@ -1,11 +1,13 @@
 // One measurement of a study: a copy of the reader's colors, and her matches to her own paint. The
 // sliders are private, and no miss leaves this file until every match is in.
 import colors { Color }
+import format { Flat }
 import json { Json }
 import random { Rng }
 import ./axis { Axis, Room, distance }
+import ./progress { Change, Progress }
 import ./refusal { Refusal }
-import ./run { Match, Notch, Question, is_swapped }
+import ./run { Match, Notch, Question, is_swapped, last_notch, starts_from_below }
 import ./scale { Scale, paint_level }
 import ./scene { Scene }
 
@@ -13,22 +15,19 @@ pub const match_count = 6
 
 // A slider that covers `below` steps under the answer and `above` steps over it.
 data Slider { below: Int, above: Int, start: Int }
-  where 0 <= below <= 50 and 0 <= above <= 50 and 0 <= start <= below + above <= run.last_notch
+  where 0 <= below <= 50 and 0 <= above <= 50 and 0 <= start <= below + above <= last_notch
 
 pub type Measurement {
   pub readonly scene: Scene,
   pub readonly paint: Color,
   pub readonly axis: Axis,
   sliders: List<Slider>,
-  pub readonly submitted: List<Notch> = [],
-  pub readonly is_bridged: Bool = false,
-  // As in a plate's run.
-  pub readonly is_bridge_unseen: Bool = false,
+  flat_progress: Flat<Progress> = Flat(Progress()),
 }
-  claim @sliders.size == match_count and @submitted.size <= match_count
-  claim every i in 0..@submitted.size { @submitted[i] <= @sliders[i].below + @sliders[i].above }
-  claim if @is_bridged { @submitted.size == match_count }
-  claim if @is_bridge_unseen { @submitted.size == match_count and not @is_bridged }
+  claim @sliders.size == match_count and @flat_progress.value.fits(match_count)
+  claim every i, notch in @flat_progress.value.submitted {
+    notch <= @sliders[i].below + @sliders[i].above
+  }
   // A measurement keeps exactly the colors that the reader chose.
   claim every method { @has_same_deal(old self) }
 
@@ -38,7 +37,7 @@ pub fn Measurement.new(scene: Scene, paint: Color, axis: Axis, seed: Int) -> Mea
   require Refusal.of(scene, paint, axis) is none
   spec space = axis.room(paint)
   claim result.scene == scene and result.paint == paint and result.axis == axis
-  claim result.submitted.is_empty()
+  claim result.progress().submitted.is_empty()
 
   // Its advice will be about two places, which have to differ by their colors or by a shadow.
   claim if distance(result.scene.first, result.scene.second) < 3.0 { result.scene.layout == :floor }
@@ -80,7 +79,7 @@ fn deal_slider(index: Int, room: Room, edit rng: Rng) -> Slider {
   slack = min(most_below - least_below, most_above - least_above)
   below = rng.between(least_below, most_below - slack)
   above = rng.between(least_above + slack, most_above)
-  start = if run.starts_from_below(index) {
+  start = if starts_from_below(index) {
     rng.between(2, least_below - 10)
   } else {
     below + above - rng.between(2, least_above - 10)
@@ -98,11 +97,6 @@ pub spec fn Measurement.has_same_deal(self, other: Measurement) -> Bool {
     and @sliders == other.sliders
 }
 
-// As for a plate's run.
-pub fn Measurement.without_bridge(self) -> Measurement {
-  Measurement { ..self, is_bridged: false, is_bridge_unseen: false }
-}
-
 pub fn Measurement.scale(self) -> Scale {
   // The true match is her exact paint.
   claim result.color(paint_level) == @paint
@@ -110,83 +104,55 @@ pub fn Measurement.scale(self) -> Scale {
   :through(@paint, @axis)
 }
 
-pub fn Measurement.is_complete(self) -> Bool { @submitted.size == match_count }
+pub fn Measurement.progress(self) -> read Progress { @flat_progress.value }
+
+pub fn Measurement.is_complete(self) -> Bool { @progress().is_complete(match_count) }
+
+pub fn Measurement.can_take_back(self) -> Bool { @progress().can_take_back(match_count) }
+
+pub fn Measurement.without_bridge(self) -> Measurement {
+  Measurement { ..self, flat_progress: Flat(@progress().without_bridge()) }
+}
+
+pub fn Measurement.apply(edit self, change: Change) {
+  require if change is :submit(notch) and @question() is some(asked) { notch <= asked.last }
+
+  @flat_progress.value.apply(change, match_count)
+}
 
 pub fn Measurement.question(self) -> Question? {
-  claim (result is none) == (@submitted.size == 6)
+  claim (result is none) == (@progress().submitted.size == 6)
   claim if result is some(asked) {
-    dealt = @sliders[@submitted.size]
-    asked.index == @submitted.size
+    dealt = @sliders[@progress().submitted.size]
+    asked.index == @progress().submitted.size
       and asked.start == dealt.start
       and asked.lowest == paint_level - dealt.below
       and asked.lowest + asked.last == paint_level + dealt.above
   }
 
-  slider = try @sliders.get(@submitted.size)
+  index = @progress().submitted.size
+  slider = try @sliders.get(index)
   Question {
-    index: @submitted.size,
+    index,
     lowest: paint_level - slider.below,
     start: slider.start,
     last: slider.below + slider.above,
   }
 }
 
-pub fn Measurement.submit(edit self, notch: Notch) {
-  require if @question() is some(asked) { notch <= asked.last }
-  claim identical(self, Measurement {
-    ..old self,
-    submitted: @submitted,
-    is_bridge_unseen: @is_bridge_unseen,
-  })
-
-  claim if old @is_complete() {
-    identical(self, old self)
-  } else {
-    @submitted == old @submitted + [notch] and @can_take_back()
-  }
-
-  if @is_complete() { return }
-  @submitted.push(notch)
-  @is_bridge_unseen = @is_complete()
-}
-
-pub fn Measurement.can_take_back(self) -> Bool {
-  claim if @question() is some(asked) {
-    result == (asked.index > 0)
-  } else {
-    result == @is_bridge_unseen
-  }
-
-  claim if @is_bridged { not result }
-
-  if @is_complete() { @is_bridge_unseen } else { not @submitted.is_empty() }
-}
-
-pub fn Measurement.take_back(edit self) {
-  claim identical(self, Measurement { ..old self, submitted: @submitted, is_bridge_unseen: false })
-  claim if old @can_take_back() {
-    @submitted == (old @submitted)[..old @submitted.size - 1]
-  } else {
-    identical(self, old self)
-  }
-
-  if not @can_take_back() { return }
-  @is_bridge_unseen = false
-  _ = @submitted.pop()
-}
-
 // This is empty until the sixth match is in.
 pub fn Measurement.matches(self) -> List<Match> {
-  claim result.size == if @submitted.size < 6 { 0 } else { 6 }
+  claim result.size == if @progress().submitted.size < 6 { 0 } else { 6 }
   claim every i in 0..result.size {
     result[i].reference == paint_level
-      and result[i].chosen == paint_level - @sliders[i].below + @submitted[i]
+      and result[i].chosen == paint_level - @sliders[i].below + @progress().submitted[i]
       and result[i].is_swapped == (i % 2 == 1)
   }
 
   if not @is_complete() { return [] }
+  submitted = @progress().submitted
   List.filled_by(match_count, index => {
-    (slider, notch) = (@sliders[index], @submitted[index])
+    (slider, notch) = (@sliders[index], submitted[index])
     Match {
       reference: paint_level,
       chosen: paint_level - slider.below + notch,
@@ -194,23 +160,6 @@ pub fn Measurement.matches(self) -> List<Match> {
       is_at_end: notch == 0 or notch == slider.below + slider.above,
     }
   })
-}
-
-pub fn Measurement.draw_out_bridge(edit self) {
-  claim identical(self, Measurement { ..old self, is_bridge_unseen: false })
-
-  @is_bridge_unseen = false
-}
-
-pub fn Measurement.lay_bridge(edit self) {
-  claim identical(self, Measurement {
-    ..old self,
-    is_bridged: old @is_complete(),
-    is_bridge_unseen: false,
-  })
-
-  @draw_out_bridge()
-  @is_bridged = @is_complete()
 }
 
 // Whichever match she slips on, taking it back leaves the measurement just as it was.
@@ -221,7 +170,7 @@ pub proof fn a_slip_leaves_no_trace_in_a_measurement(measurement: Measurement, s
 
 spec fn slipped_and_taken_back(measurement: Measurement, slip: Notch) -> Measurement {
   var later = measurement
-  later.submit(slip)
-  later.take_back()
+  later.apply(:submit(slip))
+  later.apply(:take_back)
   later
 }

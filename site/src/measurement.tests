@@ -9,11 +9,11 @@ pub fn deal(paint: Str, seed: Int = 1) -> Measurement {
 test "the matches come out once the sixth is in, each as it was on show" (seed: Int) {
   var measurement = deal("#b98a3e", seed), shown = List<Int>()
   while measurement.question() is some(question) {
-    measurement.lay_bridge()
-    expect measurement.matches().is_empty() and not measurement.is_bridged
+    measurement.apply(:lay_bridge)
+    expect measurement.matches().is_empty() and not measurement.progress().is_bridged
     notch = [0, 1, 30, question.last - 1, question.last, question.start][question.index]
     shown.push(question.level_at(notch))
-    measurement.submit(notch)
+    measurement.apply(:submit(notch))
   }
 
   expect measurement.matches().map(it => Int(it.chosen)) == shown

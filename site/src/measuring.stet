@@ -36,7 +36,7 @@ pub view Measuring(measurement: Measurement) {
       setup={Setup.of_measurement(measurement)}
       matches={measurement.matches()}
       finding={Finding.of_measurement(measurement)}
-      is_bridged={measurement.is_bridged}
+      is_bridged={measurement.progress().is_bridged}
       can_take_back={measurement.can_take_back()}
       on.take_back={session.take_back_from_measurement(measurement)}
       on.draw_out={session.draw_out_measurement_bridge(measurement)}

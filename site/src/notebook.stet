@@ -19,15 +19,17 @@ pub type Notebook { pub readonly runs: List<PlateRun> }
   // "Take back" takes a match.
   claim every method except [take_back] {
     every i, earlier in (old self).runs {
-      earlier.is_bridged
-        or (@runs[i].has_same_deal(earlier) and @runs[i].submitted.starts_with(earlier.submitted))
+      earlier.progress().is_bridged
+        or (@runs[i].has_same_deal(earlier)
+          and @runs[i].progress().submitted.starts_with(earlier.progress().submitted))
     }
   }
   // Once she may have seen a plate's answer, its matches stand until it's dealt again.
   claim every method except [deal_again] {
     every i, earlier in (old self).runs {
-      if earlier.is_complete() and not earlier.is_bridge_unseen {
-        @runs[i].submitted == earlier.submitted and not @runs[i].is_bridge_unseen
+      if earlier.is_complete() and not earlier.progress().is_bridge_unseen {
+        @runs[i].progress().submitted == earlier.progress().submitted
+          and not @runs[i].progress().is_bridge_unseen
       }
     }
   }
@@ -35,7 +37,9 @@ pub type Notebook { pub readonly runs: List<PlateRun> }
 pub Notebook is Json
 
 pub fn Notebook.new(seed: Int) -> Notebook {
-  claim every run in result.runs { run.submitted.is_empty() and not run.is_bridged }
+  claim every run in result.runs {
+    run.progress().submitted.is_empty() and not run.progress().is_bridged
+  }
 
   Notebook { runs: Plate.all.map(plate => deal(plate, seed)) }
 }
@@ -55,7 +59,8 @@ pub fn Notebook.run(self, plate: Plate) -> read PlateRun {
 // was made in other surroundings than the ones that it would be filed under, so it's dropped.
 pub fn Notebook.submit(edit self, seen: PlateRun, notch: Notch) {
   claim if old @run(seen.plate) == seen and not seen.is_complete() {
-    @run(seen.plate).submitted == seen.submitted + [notch] and not @run(seen.plate).is_bridged
+    @run(seen.plate).progress().submitted == seen.progress().submitted + [notch]
+      and not @run(seen.plate).progress().is_bridged
   } else {
     identical(self, old self)
   }
@@ -64,14 +69,15 @@ pub fn Notebook.submit(edit self, seen: PlateRun, notch: Notch) {
     plate == seen.plate or identical(@run(plate), (old self).run(plate))
   }
 
-  if @run(seen.plate) == seen { @runs[Int(seen.plate)].submit(notch) }
+  if @run(seen.plate) == seen { @runs[Int(seen.plate)].apply(:submit(notch)) }
 }
 
 // If another tab has changed the run since `seen`, its latest match may not be the one that she
 // meant, so nothing happens.
 pub fn Notebook.take_back(edit self, seen: PlateRun) {
   claim if old @run(seen.plate) == seen and seen.can_take_back() {
-    @run(seen.plate).submitted == seen.submitted[..seen.submitted.size - 1]
+    @run(seen.plate).progress().submitted
+      == seen.progress().submitted[..seen.progress().submitted.size - 1]
   } else {
     identical(self, old self)
   }
@@ -80,37 +86,37 @@ pub fn Notebook.take_back(edit self, seen: PlateRun) {
     plate == seen.plate or identical(@run(plate), (old self).run(plate))
   }
 
-  if @run(seen.plate) == seen { @runs[Int(seen.plate)].take_back() }
+  if @run(seen.plate) == seen { @runs[Int(seen.plate)].apply(:take_back) }
 }
 
 pub fn Notebook.draw_out_bridge(edit self, plate: Plate) {
-  claim not @run(plate).is_bridge_unseen
-  claim @run(plate).submitted == (old self).run(plate).submitted
-  claim @run(plate).is_bridged == (old self).run(plate).is_bridged
+  claim not @run(plate).progress().is_bridge_unseen
+  claim @run(plate).progress().submitted == (old self).run(plate).progress().submitted
+  claim @run(plate).progress().is_bridged == (old self).run(plate).progress().is_bridged
   claim every other: Plate {
     other == plate or identical(@run(other), (old self).run(other))
   }
 
-  @runs[Int(plate)].draw_out_bridge()
+  @runs[Int(plate)].apply(:draw_out_bridge)
 }
 
 pub fn Notebook.lay_bridge(edit self, plate: Plate) {
-  claim @run(plate).is_bridged == (old self).run(plate).is_complete()
-  claim @run(plate).submitted == (old self).run(plate).submitted
+  claim @run(plate).progress().is_bridged == (old self).run(plate).is_complete()
+  claim @run(plate).progress().submitted == (old self).run(plate).progress().submitted
   claim every other: Plate {
     other == plate or identical(@run(other), (old self).run(other))
   }
 
-  @runs[Int(plate)].lay_bridge()
+  @runs[Int(plate)].apply(:lay_bridge)
 }
 
 // `seen` is the result that the reader agreed to erase, which another tab may have replaced since.
 pub fn Notebook.deal_again(edit self, seen: PlateRun, seed: Int) {
   // The new run comes from the seed alone, so nothing is left of the answer that was seen.
-  claim if old @run(seen.plate) == seen and seen.is_bridged {
+  claim if old @run(seen.plate) == seen and seen.progress().is_bridged {
     @run(seen.plate) == deal(seen.plate, seed)
-      and @run(seen.plate).submitted.is_empty()
-      and not @run(seen.plate).is_bridged
+      and @run(seen.plate).progress().submitted.is_empty()
+      and not @run(seen.plate).progress().is_bridged
   } else {
     identical(self, old self)
   }
@@ -119,11 +125,11 @@ pub fn Notebook.deal_again(edit self, seen: PlateRun, seed: Int) {
     other == seen.plate or identical(@run(other), (old self).run(other))
   }
 
-  if @run(seen.plate) == seen and seen.is_bridged {
+  if @run(seen.plate) == seen and seen.progress().is_bridged {
     @runs[Int(seen.plate)] = deal(seen.plate, seed)
   }
 }
 
 pub fn Notebook.first_unfinished(self) -> Plate? {
-  @runs.first_where(run => not run.is_bridged)?.plate
+  @runs.first_where(run => not run.progress().is_bridged)?.plate
 }

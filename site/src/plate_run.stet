@@ -1,9 +1,11 @@
 // One go at a plate: a reference, and the reader's matches to it. The reference's level is private,
 // and nothing that's worked out from it but its paint leaves this file until every match is in.
 import colors { Color }
+import format { Flat }
 import json { Json }
 import random { Rng }
 import ./plate { Plate }
+import ./progress { Change, Progress }
 import ./run { Match, Notch, Question, is_swapped, last_notch, starts_from_below }
 import ./scale { Level }
 
@@ -15,21 +17,20 @@ pub type PlateRun {
   pub readonly plate: Plate,
   reference: Level,
   trials: List<Trial>,
-  pub readonly submitted: List<Notch> = [],
-  pub readonly is_bridged: Bool = false,
-  // True from the last match until the bridge is first drawn out. The page didn't always save this,
-  // and where it didn't, she may have had a look.
-  pub readonly is_bridge_unseen: Bool = false,
+  flat_progress: Flat<Progress> = Flat(Progress()),
 }
   claim @trials.size == @plate.match_count
-  claim @submitted.size <= @trials.size
-  claim if @is_bridged { @submitted.size == @trials.size }
-  claim if @is_bridge_unseen { @submitted.size == @trials.size and not @is_bridged }
+  claim @flat_progress.value.fits(@trials.size)
+  // Submitting or taking back a match swaps the surroundings. Neither that nor the bridge changes
+  // the reference's color.
+  claim every method {
+    @has_same_deal(old self) and @reference_color() == old @reference_color()
+  }
 
 pub PlateRun is Json
 
 pub fn PlateRun.new(plate: Plate, edit rng: Rng) -> PlateRun {
-  claim result.plate == plate and result.submitted.is_empty()
+  claim result.plate == plate and result.progress().submitted.is_empty()
 
   // A slider that began on the answer, or ended near it, would give it away.
   claim every trial in result.trials {
@@ -63,111 +64,56 @@ pub spec fn PlateRun.has_same_deal(self, other: PlateRun) -> Bool {
   @plate == other.plate and @reference == other.reference and @trials == other.trials
 }
 
-// The same deal and matches, as they are whatever has been done with the bridge.
+pub fn PlateRun.progress(self) -> read Progress { @flat_progress.value }
+
+pub fn PlateRun.is_complete(self) -> Bool { @progress().is_complete(@plate.match_count) }
+
+pub fn PlateRun.can_take_back(self) -> Bool { @progress().can_take_back(@plate.match_count) }
+
 pub fn PlateRun.without_bridge(self) -> PlateRun {
-  PlateRun { ..self, is_bridged: false, is_bridge_unseen: false }
+  PlateRun { ..self, flat_progress: Flat(@progress().without_bridge()) }
 }
 
-pub fn PlateRun.is_complete(self) -> Bool { @submitted.size == @plate.match_count }
+pub fn PlateRun.apply(edit self, change: Change) {
+  @flat_progress.value.apply(change, @plate.match_count)
+}
 
 pub fn PlateRun.question(self) -> Question? {
   claim (result is none) == @is_complete()
 
   // The slider is the one that was dealt, which was kept off the answer.
   claim if result is some(asked) {
-    dealt = @trials[@submitted.size]
-    asked.index == @submitted.size
+    dealt = @trials[@progress().submitted.size]
+    asked.index == @progress().submitted.size
       and asked.lowest == dealt.lowest
       and asked.start == dealt.start
       and asked.last == last_notch
   }
 
-  trial = try @trials.get(@submitted.size)
-  Question { index: @submitted.size, lowest: trial.lowest, start: trial.start, last: last_notch }
-}
-
-pub fn PlateRun.submit(edit self, notch: Notch) {
-  // Submitting is what swaps the surroundings, and it leaves the reference's color as it was.
-  claim @reference_color() == old @reference_color()
-  claim identical(self, PlateRun {
-    ..old self,
-    submitted: @submitted,
-    is_bridge_unseen: @is_bridge_unseen,
-  })
-
-  claim if old @is_complete() {
-    identical(self, old self)
-  } else {
-    @submitted == old @submitted + [notch] and @can_take_back()
-  }
-
-  if @is_complete() { return }
-  @submitted.push(notch)
-  @is_bridge_unseen = @is_complete()
-}
-
-// Even a bridge that stops short carries the reference's paint up to her patch. A match that was
-// made after that would be made knowing the answer.
-pub fn PlateRun.can_take_back(self) -> Bool {
-  claim if @question() is some(asked) {
-    result == (asked.index > 0)
-  } else {
-    result == @is_bridge_unseen
-  }
-
-  claim if @is_bridged { not result }
-
-  if @is_complete() { @is_bridge_unseen } else { not @submitted.is_empty() }
-}
-
-pub fn PlateRun.take_back(edit self) {
-  claim identical(self, PlateRun { ..old self, submitted: @submitted, is_bridge_unseen: false })
-  claim if old @can_take_back() {
-    @submitted == (old @submitted)[..old @submitted.size - 1]
-  } else {
-    identical(self, old self)
-  }
-
-  if not @can_take_back() { return }
-  @is_bridge_unseen = false
-  _ = @submitted.pop()
+  index = @progress().submitted.size
+  trial = try @trials.get(index)
+  Question { index, lowest: trial.lowest, start: trial.start, last: last_notch }
 }
 
 // The repeats share a reference, so the answer to one would be the answer to all. This is empty
 // until the last is in.
 pub fn PlateRun.matches(self) -> List<Match> {
-  claim result.size == if @submitted.size < @plate.match_count { 0 } else { @plate.match_count }
+  claim result.size
+    == if @progress().submitted.size < @plate.match_count { 0 } else { @plate.match_count }
   claim every i in 0..result.size {
     result[i].reference == @reference
-      and result[i].chosen == @trials[i].lowest + @submitted[i]
+      and result[i].chosen == @trials[i].lowest + @progress().submitted[i]
       and result[i].is_swapped == (i % 2 == 1)
   }
 
   if not @is_complete() { return [] }
-  List.filled_by(@submitted.size, index => Match {
+  submitted = @progress().submitted
+  List.filled_by(submitted.size, index => Match {
     reference: @reference,
-    chosen: @trials[index].lowest + @submitted[index],
+    chosen: @trials[index].lowest + submitted[index],
     is_swapped: is_swapped(index),
-    is_at_end: @submitted[index] == 0 or @submitted[index] == last_notch,
+    is_at_end: submitted[index] == 0 or submitted[index] == last_notch,
   })
-}
-
-pub fn PlateRun.draw_out_bridge(edit self) {
-  claim identical(self, PlateRun { ..old self, is_bridge_unseen: false })
-
-  @is_bridge_unseen = false
-}
-
-pub fn PlateRun.lay_bridge(edit self) {
-  claim @reference_color() == old @reference_color()
-  claim identical(self, PlateRun {
-    ..old self,
-    is_bridged: old @is_complete(),
-    is_bridge_unseen: false,
-  })
-
-  @draw_out_bridge()
-  @is_bridged = @is_complete()
 }
 
 // While a match is still to come, two runs that differ only in their answer ask the same question
@@ -183,9 +129,9 @@ pub proof fn the_answer_stays_hidden(run: PlateRun, other_answer: Level) {
 pub proof fn a_match_is_filed_as_it_was_asked(run: PlateRun, done: PlateRun) {
   require done.has_same_deal(run) and done.is_complete()
   claim if run.question() is some(asked) {
-    index = run.submitted.size
+    index = run.progress().submitted.size
     made = done.matches()[index]
-    made.chosen == asked.level_at(done.submitted[index])
+    made.chosen == asked.level_at(done.progress().submitted[index])
       and made.is_swapped == is_swapped(asked.index)
       and made.reference == run.reference
   }
@@ -200,7 +146,7 @@ pub proof fn a_slip_leaves_no_trace(run: PlateRun, slip: Notch) {
 
 spec fn slipped_and_taken_back(run: PlateRun, slip: Notch) -> PlateRun {
   var later = run
-  later.submit(slip)
-  later.take_back()
+  later.apply(:submit(slip))
+  later.apply(:take_back)
   later
 }

@@ -7,23 +7,23 @@ test "the matches come out together, once the last is in" {
   trials = [0, 10, 20, 24, 5, 15].map(lowest => Trial { lowest, start: 5 })
   var run = PlateRun { plate: :stripes, reference: 50, trials }
   for notch in [60, 31, 76, 0, 45, 33] {
-    run.lay_bridge()
-    expect run.matches().is_empty() and not run.is_bridged
-    run.submit(notch)
+    run.apply(:lay_bridge)
+    expect run.matches().is_empty() and not run.progress().is_bridged
+    run.apply(:submit(notch))
   }
 
   expect run.matches().map(it => it.miss()) == [10, -9, 46, -26, 0, -2]
   expect run.matches().map(it => it.is_swapped) == [false, true, false, true, false, true]
   expect run.matches().map(it => it.is_at_end) == [false, false, true, true, false, false]
-  run.lay_bridge()
-  expect run.is_bridged
+  run.apply(:lay_bridge)
+  expect run.progress().is_bridged
 }
 
 test "what's recorded is the level that was on show" (plate: Plate, seed: Int, notch: Notch) {
   var run = deal(plate, seed), shown = List<Int>()
   while run.question() is some(question) {
     shown.push(question.level_at(notch))
-    run.submit(notch)
+    run.apply(:submit(notch))
   }
 
   expect run.matches().map(it => Int(it.chosen)) == shown

@@ -16,7 +16,7 @@ pub type Portfolio {
   next_number: Int,
 }
   // The results have only measurements whose answers have been shown.
-  claim every it in @kept { it.run.is_bridged }
+  claim every it in @kept { it.run.progress().is_bridged }
   // No number is used twice.
   claim every it in @kept { it.number < @next_number }
   claim every i in 1..@kept.size { @kept[i - 1].number < @kept[i].number }
@@ -26,17 +26,20 @@ pub type Portfolio {
   // Only abandoning an unbridged measurement takes away its colors or its sliders, and only that
   // or "Take back" takes a match.
   claim every method except [abandon, take_back] {
-    if (old self).open is some(earlier) and not earlier.is_bridged {
+    if (old self).open is some(earlier) and not earlier.progress().is_bridged {
       @open is some(now)
         and now.has_same_deal(earlier)
-        and now.submitted.starts_with(earlier.submitted)
+        and now.progress().submitted.starts_with(earlier.progress().submitted)
     }
   }
   // Once she may have seen a measurement's answer, its matches stand for as long as it's open.
   claim every method {
-    if (old self).open is some(earlier) and earlier.is_complete() and not earlier.is_bridge_unseen {
+    if (old self).open is some(earlier)
+        and earlier.is_complete()
+        and not earlier.progress().is_bridge_unseen {
       if @open is some(now) {
-        now.submitted == earlier.submitted and not now.is_bridge_unseen
+        now.progress().submitted == earlier.progress().submitted
+          and not now.progress().is_bridge_unseen
       }
     }
   }
@@ -56,12 +59,14 @@ pub fn Portfolio.begin(edit self, measurement: Measurement) {
 // nothing happens.
 pub fn Portfolio.submit(edit self, seen: Measurement, notch: Notch) {
   claim if old @open == seen and not seen.is_complete() {
-    @open is some(now) and now.submitted == seen.submitted + [notch] and @kept == old @kept
+    @open is some(now)
+      and now.progress().submitted == seen.progress().submitted + [notch]
+      and @kept == old @kept
   } else {
     identical(self, old self)
   }
 
-  if edit @open is some(measurement) and measurement == seen { measurement.submit(notch) }
+  if edit @open is some(measurement) and measurement == seen { measurement.apply(:submit(notch)) }
 }
 
 pub fn Portfolio.take_back(edit self, seen: Measurement) {
@@ -69,62 +74,65 @@ pub fn Portfolio.take_back(edit self, seen: Measurement) {
   claim if old @open == seen and seen.can_take_back() {
     @open is some(now)
       and now.has_same_deal(seen)
-      and now.submitted == seen.submitted[..seen.submitted.size - 1]
+      and now.progress().submitted
+        == seen.progress().submitted[..seen.progress().submitted.size - 1]
   } else {
     identical(self, old self)
   }
 
-  if edit @open is some(measurement) and measurement == seen { measurement.take_back() }
+  if edit @open is some(measurement) and measurement == seen { measurement.apply(:take_back) }
 }
 
 pub fn Portfolio.draw_out_bridge(edit self, seen: Measurement) {
   claim identical(self, Portfolio { ..old self, open: @open })
   claim if old @open == seen {
-    @open is some(now) and not now.is_bridge_unseen and now.is_bridged == seen.is_bridged
+    @open is some(now)
+      and not now.progress().is_bridge_unseen
+      and now.progress().is_bridged == seen.progress().is_bridged
   } else {
     identical(self, old self)
   }
 
-  if edit @open is some(measurement) and measurement == seen { measurement.draw_out_bridge() }
+  if edit @open is some(measurement) and measurement == seen { measurement.apply(:draw_out_bridge) }
 }
 
 pub fn Portfolio.lay_bridge(edit self, seen: Measurement) {
-  claim if old @open == seen and seen.is_complete() and not seen.is_bridged {
+  claim if old @open == seen and seen.is_complete() and not seen.progress().is_bridged {
     @open is some(now)
-      and now.is_bridged
+      and now.progress().is_bridged
       and @next_number == old @next_number + 1
       and @kept == old @kept + [Kept { number: old @next_number, run: now }]
   } else {
     identical(self, old self)
   }
 
-  if @open != seen or not seen.is_complete() or seen.is_bridged { return }
+  if @open != seen or not seen.is_complete() or seen.progress().is_bridged { return }
   var measurement = seen
-  measurement.lay_bridge()
+  measurement.apply(:lay_bridge)
   @open = measurement
   @kept.push(Kept { number: @next_number, run: measurement })
   @next_number += 1
 }
 
 pub fn Portfolio.abandon(edit self, seen: Measurement) {
-  claim if old @open == seen and not seen.is_bridged {
+  claim if old @open == seen and not seen.progress().is_bridged {
     @open is none
   } else {
     identical(self, old self)
   }
 
-  if @open == seen and not seen.is_bridged { @open = none }
+  if @open == seen and not seen.progress().is_bridged { @open = none }
 }
 
 // Gives the studio back, once the bridge has been laid.
 pub fn Portfolio.close(edit self, seen: Measurement) {
-  claim if old @open == seen and seen.is_bridged {
+  claim if old @open == seen and seen.progress().is_bridged {
     @open is none
   } else {
     identical(self, old self)
   }
 
-  if @open == seen and seen.is_bridged { @open = none }
+  if @open == seen and seen.progress().is_bridged { @open = none }
 }
 
 // If its finding is still open in the studio, that goes too.

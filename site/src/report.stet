@@ -10,12 +10,12 @@ pub data PlateResult { plate: Plate, tally: Tally }
 
 // A plate counts once its matches have been repeated and its bridge has been laid.
 pub fn PlateResult.of(run: PlateRun) -> PlateResult? {
-  claim (result is not none) == (run.is_bridged and run.submitted.size == 6)
+  claim (result is not none) == (run.progress().is_bridged and run.progress().submitted.size == 6)
   claim if result is some(found) {
     found.plate == run.plate and Tally.of(run.matches()) == found.tally
   }
 
-  if not run.is_bridged { return none }
+  if not run.progress().is_bridged { return none }
   PlateResult { plate: run.plate, tally: try Tally.of(run.matches()) }
 }
 

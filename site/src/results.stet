@@ -112,7 +112,7 @@ view Unfinished(run: PlateRun) {
       if run.is_complete() {
         "Waiting for its bridge"
       } else {
-        "{run.submitted.size} of {run.plate.match_count} matches made"
+        "{run.progress().submitted.size} of {run.plate.match_count} matches made"
       }
     </p>
     <button on.click={screen.go(:plate(run.plate))}>"Go to {run.plate.title}"</button>
