@@ -74,12 +74,7 @@ view PlateScreen(plate: Plate) {
 
   <p class="plate-name">{plate.title}</p>
   if run.question() is some(question) {
-    <Matching
-      setup={Setup.of_plate(run)}
-      question={question}
-      on.submit={session.submit_to_plate(run, value)}
-      on.take_back={session.take_back_from_plate(run)}
-    >
+    <Matching setup={Setup.of_plate(run)} question={question}>
       view lead() {
         <h2>{essays.headline(plate)}</h2>
         <p>{essays.invitation(plate)}</p>
@@ -87,16 +82,7 @@ view PlateScreen(plate: Plate) {
       }
     </Matching>
   } else {
-    <Reveal
-      setup={Setup.of_plate(run)}
-      matches={run.matches()}
-      finding={Finding.of_plate(plate, run.matches())}
-      is_bridged={run.progress().is_bridged}
-      can_take_back={run.can_take_back()}
-      on.take_back={session.take_back_from_plate(run)}
-      on.draw_out={session.draw_out_plate_bridge(plate)}
-      on.bridge={session.lay_plate_bridge(plate)}
-    >
+    <Reveal setup={Setup.of_plate(run)} finding={Finding.of_plate(plate, run.matches())}>
       view ending() {
         next = screen.next_to_do()
         <div class="onward">

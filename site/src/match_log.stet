@@ -6,7 +6,6 @@ import extra/data_table
 import ./finding { miss_text }
 import ./plate_run { PlateRun }
 import ./portfolio { Kept }
-import ./run { Match }
 import ./scene { hex }
 import ./setup { Setup }
 
@@ -25,13 +24,13 @@ Entry is csv.Csv
 
 fn entries(runs: [PlateRun], kept: [Kept]) -> List<Entry> {
   bridged = runs.filter(run => run.progress().is_bridged)
-  bridged.flat_map(run => entries_of(run.plate.title, Setup.of_plate(run), run.matches()))
-    + kept.flat_map(it => entries_of(it.title(), Setup.of_measurement(it.run), it.run.matches()))
+  bridged.flat_map(run => entries_of(run.plate.title, Setup.of_plate(run)))
+    + kept.flat_map(it => entries_of(it.title(), Setup.of_measurement(it.run)))
 }
 
-fn entries_of(title: Str, setup: Setup, matches: [Match]) -> List<Entry> {
+fn entries_of(title: Str, setup: Setup) -> List<Entry> {
   var found = List<Entry>()
-  for index, made in matches {
+  for index, made in setup.run.matches() {
     found.push(Entry {
       plate: title,
       number: index + 1,

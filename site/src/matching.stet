@@ -3,24 +3,18 @@ import icons { Icon }
 import ./patch_labels { PatchLabels }
 import ./picture { Picture }
 import ./run { Notch, Question, is_swapped }
+import ./session
 import ./setup { Setup }
 import ./take_back { TakeBack }
 
 // `lead` is the words before the picture, and `way_out` comes after all the rest.
-pub view Matching(
-  setup: Setup,
-  question: Question,
-  on.submit: Notch,
-  on.take_back,
-  lead: view(),
-  way_out: view() = view() {},
-) {
+pub view Matching(setup: Setup, question: Question, lead: view(), way_out: view() = view() {}) {
   // Another tab can replace the whole notebook while this plate is open.
   var first_reference = setup.reference
 
   <div class="spread">
     <section class="prose lead">lead()</section>
-    <Bench key={setup.attempt} setup={setup} question={question} on.submit={on.submit(value)}/>
+    <Bench key={setup.run.without_bridge()} setup={setup} question={question}/>
     <section class="prose rest">
       if setup.match_count > 1 {
         <Progress
@@ -29,7 +23,7 @@ pub view Matching(
           is_replaced={setup.reference != @first_reference}
         />
       }
-      if question.index > 0 { <TakeBack on.press={on.take_back()}/> }
+      if setup.run.can_take_back() { <TakeBack run={setup.run}/> }
       <p class="aside">
         "Go by how it looks. If you correct for a trick that you expect, you'll measure your guess and not your eye."
       </p>
@@ -38,7 +32,7 @@ pub view Matching(
   </div>
 }
 
-view Bench(setup: Setup, question: Question, on.submit: Notch) {
+view Bench(setup: Setup, question: Question) {
   var notch: Notch = question.start
 
   // An untouched slider can't be submitted, or a double click would count as two matches.
@@ -51,7 +45,7 @@ view Bench(setup: Setup, question: Question, on.submit: Notch) {
 
   fn submit() {
     if not @is_touched { return }
-    on.submit(@notch)
+    session.submit(setup.run, @notch)
     is_last = question.index + 1 == setup.match_count
     Window.focus(if is_last { "bridge" } else { "your-patch" })
   }

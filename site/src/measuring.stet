@@ -14,13 +14,7 @@ import ./tally { Tally }
 pub view Measuring(measurement: Measurement) {
   if measurement.question() is some(question) {
     // Another paint is another study, so it gets no notice of a new reference.
-    <Matching
-      key={measurement.paint}
-      setup={Setup.of_measurement(measurement)}
-      question={question}
-      on.submit={session.submit_to_measurement(measurement, value)}
-      on.take_back={session.take_back_from_measurement(measurement)}
-    >
+    <Matching key={measurement.paint} setup={Setup.of_measurement(measurement)} question={question}>
       view lead() {
         <h2>"How far do your own colors move you?"</h2>
         <p>
@@ -32,16 +26,7 @@ pub view Measuring(measurement: Measurement) {
       view way_out() { <Abandon measurement={measurement}/> }
     </Matching>
   } else {
-    <Reveal
-      setup={Setup.of_measurement(measurement)}
-      matches={measurement.matches()}
-      finding={Finding.of_measurement(measurement)}
-      is_bridged={measurement.progress().is_bridged}
-      can_take_back={measurement.can_take_back()}
-      on.take_back={session.take_back_from_measurement(measurement)}
-      on.draw_out={session.draw_out_measurement_bridge(measurement)}
-      on.bridge={session.lay_measurement_bridge(measurement)}
-    >
+    <Reveal setup={Setup.of_measurement(measurement)} finding={Finding.of_measurement(measurement)}>
       view ending() { <Ending measurement={measurement}/> }
       view way_out() { <Abandon measurement={measurement}/> }
     </Reveal>

@@ -8,7 +8,6 @@ import ./picture { Picture }
 import ./plate_run { PlateRun }
 import ./portfolio { Kept }
 import ./report { PlateResult }
-import ./run { Match }
 import ./screen
 import ./session
 import ./setup { Setup }
@@ -50,7 +49,7 @@ pub view Results() {
 }
 
 view Finished(run: PlateRun, tally: Tally, extent: Int) {
-  <TypicalMatch setup={Setup.of_plate(run)} matches={run.matches()} tally={tally}/>
+  <TypicalMatch setup={Setup.of_plate(run)} tally={tally}/>
   <Chart tally={tally} scale={run.plate.scale} extent={extent}/>
   <Verdict finding={Finding.of_plate(run.plate, run.matches())}/>
 }
@@ -65,7 +64,7 @@ view KeptCard(kept: Kept, extent: Int) {
     if advised is :change_to(color) {
       <Pair setup={setup} right={color} caption="Your paint, and the color to use."/>
     } else {
-      <TypicalMatch setup={setup} matches={measurement.matches()} tally={tally}/>
+      <TypicalMatch setup={setup} tally={tally}/>
     }
     <Chart tally={tally} scale={setup.scale} extent={extent}/>
     <Verdict finding={Finding.of_measurement(measurement)}/>
@@ -78,8 +77,8 @@ view KeptCard(kept: Kept, extent: Int) {
   </article>
 }
 
-view TypicalMatch(setup: Setup, matches: [Match], tally: Tally) {
-  made = report.typical_match(matches, tally) else return
+view TypicalMatch(setup: Setup, tally: Tally) {
+  made = report.typical_match(setup.run.matches(), tally) else return
 
   <Pair
     setup={setup}

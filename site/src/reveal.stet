@@ -5,6 +5,7 @@ import ./finding { Finding }
 import ./patch_labels { PatchLabels }
 import ./picture { Picture }
 import ./run { Match }
+import ./session
 import ./setup { Setup }
 import ./take_back { TakeBack }
 import ./tally { Tally }
@@ -14,27 +15,17 @@ import ./tally { Tally }
 const nudge = 5
 
 // `ending` follows the finding, and `way_out` is there until the bridge is laid.
-pub view Reveal(
-  setup: Setup,
-  matches: [Match],
-  finding: Finding,
-  is_bridged: Bool,
-  can_take_back: Bool,
-  on.take_back,
-  on.draw_out,
-  on.bridge,
-  ending: view(),
-  way_out: view() = view() {},
-) {
+pub view Reveal(setup: Setup, finding: Finding, ending: view(), way_out: view() = view() {}) {
+  (run, matches) = (setup.run, setup.run.matches())
+  (is_bridged, can_take_back) = (run.progress().is_bridged, run.can_take_back())
+
   <div class="spread">
     <Bench
-      key={setup.attempt}
+      key={run.without_bridge()}
       setup={setup}
       matches={matches}
       is_bridged={is_bridged}
       can_take_back={can_take_back}
-      on.draw_out={on.draw_out()}
-      on.bridge={on.bridge()}
     />
     <section class="prose lead" aria-live="polite">
       if is_bridged {
@@ -48,7 +39,7 @@ pub view Reveal(
           "If your match is true, it will join your patch without a seam."
         </p>
         if can_take_back {
-          <TakeBack on.press={on.take_back()}/>
+          <TakeBack run={run}/>
           <p class="aside">"Once you move the bridge, your matches stand."</p>
         }
         way_out()
@@ -75,14 +66,7 @@ pub view Reveal(
 // How the reader has set the tools that come with a finding.
 data Tools { shown: Int, fade: Int = 0, shows_true_match: Bool = false }
 
-view Bench(
-  setup: Setup,
-  matches: [Match],
-  is_bridged: Bool,
-  can_take_back: Bool,
-  on.draw_out,
-  on.bridge,
-) {
+view Bench(setup: Setup, matches: [Match], is_bridged: Bool, can_take_back: Bool) {
   // The last match comes first, since it's the one that the reader was just looking at.
   live untouched = Tools { shown: setup.match_count - 1 }
   var tools = @untouched
@@ -97,9 +81,9 @@ view Bench(
     @tools = @in_effect  // A bridge that's laid again starts with its tools off.
     has_landed = to >= setup.scene.layout.joining_reach
     if has_landed and not is_bridged {
-      on.bridge()
+      session.lay_bridge(setup.run)
     } else if to > nudge and can_take_back {
-      on.draw_out()
+      session.draw_out_bridge(setup.run)
     }
   }
 

@@ -3,9 +3,9 @@
 import json
 import storage
 import widgets/dialog
+import ./any_run { AnyRun }
 import ./measurement { Measurement }
 import ./notebook { Notebook }
-import ./plate { Plate }
 import ./plate_run { PlateRun }
 import ./portfolio { Kept, Portfolio }
 import ./run { Notch }
@@ -59,16 +59,36 @@ fn write_over(key: Str, text: Str) {
   if is_copied { _ = Storage.set(:local, key, text) }
 }
 
-pub fn submit_to_plate(seen: PlateRun, notch: Notch) {
-  @store.change(it => it.submit(seen, notch))
+// Here and below, `seen` is what the reader was looking at, which another tab may have changed.
+pub fn submit(seen: AnyRun, notch: Notch) {
+  match seen {
+    :of_plate(run) => @store.change(it => it.submit(run, notch))
+    :of_measurement(run) => @portfolio_store.change(it => it.submit(run, notch))
+  }
+
   replace_what_is_unreadable()
 }
 
-pub fn take_back_from_plate(seen: PlateRun) { @store.change(it => it.take_back(seen)) }
+pub fn take_back(seen: AnyRun) {
+  match seen {
+    :of_plate(run) => @store.change(it => it.take_back(run))
+    :of_measurement(run) => @portfolio_store.change(it => it.take_back(run))
+  }
+}
 
-pub fn draw_out_plate_bridge(plate: Plate) { @store.change(it => it.draw_out_bridge(plate)) }
+pub fn draw_out_bridge(seen: AnyRun) {
+  match seen {
+    :of_plate(run) => @store.change(it => it.draw_out_bridge(run.plate))
+    :of_measurement(run) => @portfolio_store.change(it => it.draw_out_bridge(run))
+  }
+}
 
-pub fn lay_plate_bridge(plate: Plate) { @store.change(it => it.lay_bridge(plate)) }
+pub fn lay_bridge(seen: AnyRun) {
+  match seen {
+    :of_plate(run) => @store.change(it => it.lay_bridge(run.plate))
+    :of_measurement(run) => @portfolio_store.change(it => it.lay_bridge(run))
+  }
+}
 
 pub action try_again(seen: PlateRun) {
   skip if running
@@ -82,23 +102,6 @@ pub action try_again(seen: PlateRun) {
 
 pub fn begin_measurement(measurement: Measurement) {
   @portfolio_store.change(it => it.begin(measurement))
-}
-
-pub fn submit_to_measurement(seen: Measurement, notch: Notch) {
-  @portfolio_store.change(it => it.submit(seen, notch))
-  replace_what_is_unreadable()
-}
-
-pub fn take_back_from_measurement(seen: Measurement) {
-  @portfolio_store.change(it => it.take_back(seen))
-}
-
-pub fn draw_out_measurement_bridge(seen: Measurement) {
-  @portfolio_store.change(it => it.draw_out_bridge(seen))
-}
-
-pub fn lay_measurement_bridge(seen: Measurement) {
-  @portfolio_store.change(it => it.lay_bridge(seen))
 }
 
 pub fn close_measurement(seen: Measurement) { @portfolio_store.change(it => it.close(seen)) }

@@ -1,4 +1,5 @@
 import test_tabs { BrowserTab, css, open_tab }
+import ./plate { Plate }
 import ./reader { adjust, fill, level_of, measure, open_screen, open_with_reference, submit_misses }
 import ./screen { screens }
 

@@ -1,18 +1,15 @@
 // What the page needs to put a run on show, whether it's of a plate or of the reader's own study.
 import colors { Color }
+import ./any_run { AnyRun }
 import ./essays
 import ./measurement { Measurement, match_count }
 import ./plate_run { PlateRun }
 import ./scale { Scale }
 import ./scene { Scene, scene_for }
 
-// A deal and the matches made so far. A tab can sleep through any number of changes, so a view that
-// keeps anything about a run has this as its key.
-pub type Attempt = of_plate(PlateRun) | of_measurement(Measurement)
-
 // `places` say where the reference is in the first match, and once the surroundings are swapped.
 pub data Setup {
-  attempt: Attempt,
+  run: AnyRun,
   scene: Scene,
   scale: Scale,
   reference: Color,
@@ -23,7 +20,7 @@ pub data Setup {
 pub fn Setup.of_plate(run: PlateRun) -> Setup {
   terms = essays.terms(run.plate)
   Setup {
-    attempt: :of_plate(run.without_bridge()),
+    run: :of_plate(run),
     scene: scene_for(run.plate),
     scale: run.plate.scale,
     reference: run.reference_color(),
@@ -36,7 +33,7 @@ pub fn Setup.of_measurement(measurement: Measurement) -> Setup {
   claim result.reference == measurement.paint and result.scene == measurement.scene
 
   Setup {
-    attempt: :of_measurement(measurement.without_bridge()),
+    run: :of_measurement(measurement),
     scene: measurement.scene,
     scale: measurement.scale(),
     reference: measurement.paint,

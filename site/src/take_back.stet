@@ -1,9 +1,11 @@
 // The button that withdraws the reader's latest match, and returns her to its slider.
 import icons { Icon }
+import ./any_run { AnyRun }
+import ./session
 
-pub view TakeBack(on.press) {
+pub view TakeBack(run: AnyRun) {
   fn press() {
-    on.press()
+    session.take_back(run)
     Window.focus("your-patch")
   }
 
