@@ -14,7 +14,7 @@ pub view Matching(setup: Setup, question: Question, lead: view(), way_out: view(
 
   <div class="spread">
     <section class="prose lead">lead()</section>
-    <Bench key={setup.run.without_bridge()} setup={setup} question={question}/>
+    <SliderBench key={setup.run.without_bridge()} setup={setup} question={question}/>
     <section class="prose rest">
       if setup.match_count > 1 {
         <Progress
@@ -32,7 +32,8 @@ pub view Matching(setup: Setup, question: Question, lead: view(), way_out: view(
   </div>
 }
 
-view Bench(setup: Setup, question: Question) {
+// The picture, with the slider that sets her patch.
+view SliderBench(setup: Setup, question: Question) {
   var notch: Notch = question.start
 
   // An untouched slider can't be submitted, or a double click would count as two matches.

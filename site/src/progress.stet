@@ -43,6 +43,13 @@ pub fn Progress.can_take_back(self, match_count: Int) -> Bool {
   if @is_complete(match_count) { @is_bridge_unseen } else { not @submitted.is_empty() }
 }
 
+pub type BridgeState = unseen | drawn_out | laid
+
+// This is for a run whose matches are all in.
+pub fn Progress.bridge_state(self) -> BridgeState {
+  if @is_bridged { :laid } else if @is_bridge_unseen { :unseen } else { :drawn_out }
+}
+
 // The same matches, as they are whatever has been done with the bridge.
 pub fn Progress.without_bridge(self) -> Progress { Progress { submitted: @submitted } }
 
