@@ -2,18 +2,13 @@
 import icons { Icon }
 import widgets/dialog
 import widgets/tabs
-import ./essays
-import ./finding { Finding }
-import ./matching { Matching }
 import ./notebook { Notebook }
-import ./plate { Plate }
+import ./plate_screen { PlateScreen }
 import ./portfolio { Portfolio }
 import ./results { Results }
-import ./reveal { Reveal }
 import ./scene { scene_for }
 import ./screen { Screen }
 import ./session
-import ./setup { Setup }
 import ./studio { Studio }
 
 // Dealing a plate again changes its reference, so nothing does that unless the reader has said yes.
@@ -67,29 +62,4 @@ view TabLabel(item: Screen) {
     </span>
   }
   <span class="tab-title">{item.title()}</span>
-}
-
-view PlateScreen(plate: Plate) {
-  run = session.notebook.run(plate)
-
-  <p class="plate-name">{plate.title}</p>
-  if run.question() is some(question) {
-    <Matching setup={Setup.of_plate(run)} question={question}>
-      view lead() {
-        <h2>{essays.headline(plate)}</h2>
-        <p>{essays.invitation(plate)}</p>
-        <p><strong>{essays.instruction(plate)}</strong></p>
-      }
-    </Matching>
-  } else {
-    <Reveal setup={Setup.of_plate(run)} finding={Finding.of_plate(plate, run.matches())}>
-      view ending() {
-        next = screen.next_to_do()
-        <div class="onward">
-          <button class="primary" on.click={screen.go(next)}>"Next: {next.title()}"</button>
-          <button class="ghost" on.click={session.try_again(run)}>"Try again"</button>
-        </div>
-      }
-    </Reveal>
-  }
 }

@@ -7,21 +7,15 @@ import ./session
 import ./setup { Setup }
 import ./take_back { TakeBack }
 
-// `lead` is the words before the picture, and `way_out` comes after all the rest.
-pub view Matching(setup: Setup, question: Question, lead: view(), way_out: view() = view() {}) {
-  // Another tab can replace the whole notebook while this plate is open.
-  var first_reference = setup.reference
-
+// `lead` is the words before the picture, and `way_out` comes after all the rest. A plate
+// `is_replaced` if it has had a new reference since it was opened.
+pub view Matching(setup: Setup, question: Question, is_replaced: Bool = false, lead: view(), way_out: view() = view() {}) {
   <div class="spread">
     <section class="prose lead">lead()</section>
     <SliderBench key={setup.run.without_bridge()} setup={setup} question={question}/>
     <section class="prose rest">
       if setup.match_count > 1 {
-        <Progress
-          index={question.index}
-          count={setup.match_count}
-          is_replaced={setup.reference != @first_reference}
-        />
+        <MatchCounter index={question.index} count={setup.match_count} is_replaced={is_replaced}/>
       }
       if setup.run.can_take_back() { <TakeBack run={setup.run}/> }
       <p class="aside">
@@ -87,7 +81,7 @@ view SliderBench(setup: Setup, question: Question) {
   </form>
 }
 
-view Progress(index: Int, count: Int, is_replaced: Bool) {
+view MatchCounter(index: Int, count: Int, is_replaced: Bool) {
   <div class="progress">
     <div class="pips" aria-hidden="true">
       for pip in 0..count {

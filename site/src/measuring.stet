@@ -13,8 +13,7 @@ import ./tally { Tally }
 
 pub view Measuring(measurement: Measurement) {
   if measurement.question() is some(question) {
-    // Another paint is another study, so it gets no notice of a new reference.
-    <Matching key={measurement.paint} setup={Setup.of_measurement(measurement)} question={question}>
+    <Matching setup={Setup.of_measurement(measurement)} question={question}>
       view lead() {
         <h2>"How far do your own colors move you?"</h2>
         <p>
