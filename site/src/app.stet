@@ -33,7 +33,7 @@ view Page() {
       </tabs.Tabs>
     </header>
     <main id="screen" tabindex="-1">
-      if session.is_unreadable {
+      if session.are_results_lost {
         <p class="alert unread" role="alert">"Your saved results couldn't be read."</p>
       }
       <tabs.Panel id="screens">

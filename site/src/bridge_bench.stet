@@ -87,7 +87,9 @@ pub view BridgeBench(setup: Setup) {
 
 view ToolControls(match_count: Int, edit tools: Tools) {
   <div class="controls tools">
-    if match_count > 1 { <MatchPicker count={match_count} shown={edit @tools.match_index}/> }
+    if match_count > 1 {
+      <MatchPicker count={match_count} shown={edit @tools.match_index}/>
+    }
     <label class="fader">
       "Fade the surroundings" <input type="range" min="0" max="100" value={edit @tools.fade}/>
     </label>

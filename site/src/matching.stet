@@ -9,7 +9,13 @@ import ./take_back { TakeBack }
 
 // `lead` is the words before the picture, and `way_out` comes after all the rest. A plate
 // `is_replaced` if it has had a new reference since it was opened.
-pub view Matching(setup: Setup, question: Question, is_replaced: Bool = false, lead: view(), way_out: view() = view() {}) {
+pub view Matching(
+  setup: Setup,
+  question: Question,
+  is_replaced: Bool = false,
+  lead: view(),
+  way_out: view() = view() {},
+) {
   <div class="spread">
     <section class="prose lead">lead()</section>
     <SliderBench key={setup.run.without_bridge()} setup={setup} question={question}/>

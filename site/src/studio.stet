@@ -9,9 +9,11 @@ import ./measurement { Measurement }
 import ./measuring { Measuring }
 import ./patch_labels { PatchLabels }
 import ./picture { Picture }
+import ./recovery
 import ./refusal { Refusal }
 import ./scene { Layout, Scene, hex }
 import ./screen
+import ./seed
 import ./session
 
 table Idea | title: Str | layout: Layout | paint: Str | first: Str | second: Str {
@@ -43,8 +45,8 @@ fn Idea.study(self) -> Study {
   Study { layout: @layout, paint: hex(@paint), first: hex(@first), second: hex(@second) }
 }
 
-live store = storage.slot("study", Idea.ochre.study())
-live study = @store.value
+live study_slot = storage.slot("study", Idea.ochre.study())
+live study = @study_slot.value
 
 action start_from(idea: Idea) {
   skip if running
@@ -56,7 +58,7 @@ action start_from(idea: Idea) {
     if not await dialog.confirm(question, detail: detail, accept: "Replace my colors") { return }
   }
 
-  @store.set(Study { ..idea.study(), axis: @study.axis })
+  @study_slot.set(Study { ..idea.study(), axis: @study.axis })
 }
 
 pub view Studio() {
@@ -68,7 +70,7 @@ pub view Studio() {
 }
 
 view Painting() {
-  if @store.is_unreadable and @store.found is none {
+  if recovery.is_lost(@study_slot) {
     <p class="alert unread" role="alert">"Your saved study couldn't be read."</p>
   }
   <div class="spread">
@@ -85,17 +87,17 @@ view Painting() {
         <PaintPicker
           name="Both patches"
           color={@study.paint}
-          on.pick={@store.change(it => it.paint = value)}
+          on.pick={@study_slot.change(it => it.paint = value)}
         />
         <PaintPicker
           name="Company 1"
           color={@study.first}
-          on.pick={@store.change(it => it.first = value)}
+          on.pick={@study_slot.change(it => it.first = value)}
         />
         <PaintPicker
           name="Company 2"
           color={@study.second}
-          on.pick={@store.change(it => it.second = value)}
+          on.pick={@study_slot.change(it => it.second = value)}
         />
       </div>
       <MeasureForm/>
@@ -132,13 +134,13 @@ view Easel() {
         for layout in Layout.all {
           <button
             aria-pressed={layout == @study.layout}
-            on.click={@store.change(it => it.layout = layout)}
+            on.click={@study_slot.change(it => it.layout = layout)}
           >
             {layout.title}
           </button>
         }
       </div>
-      <button on.click={@store.change(it => it.is_swapped = not it.is_swapped)}>
+      <button on.click={@study_slot.change(it => it.is_swapped = not it.is_swapped)}>
         "Swap sides"
       </button>
     </div>
@@ -153,14 +155,16 @@ view MeasureForm() {
   fn measure() {
     @refused = @obstacle
     if @obstacle is not none { return }
-    session.begin_measurement(
-      Measurement(@study.scene(), @study.paint, @study.axis, session.new_seed())
-    )
+    session.begin_measurement(Measurement(@study.scene(), @study.paint, @study.axis, seed.fresh()))
     screen.go(:studio)
   }
 
   <form class="measure" on.submit={measure()}>
-    <select aria-label="Scale" value={@study.axis} on.change={@store.change(it => it.axis = value)}>
+    <select
+      aria-label="Scale"
+      value={@study.axis}
+      on.change={@study_slot.change(it => it.axis = value)}
+    >
       for choice in Axis.all { <option value={choice.name}>{choice.title}</option> }
     </select>
     <button class="primary">"Measure this study"</button>
