@@ -1,5 +1,5 @@
 #!/usr/bin/env node
-// Answers the Screenshots port of site/src/pixels.tests, a line of JSON for each call.
+// Answers the Screenshots port of site/src/screenshots.tests, a line of JSON for each call.
 import assert from "node:assert";
 import { readFileSync } from "node:fs";
 import { createInterface } from "node:readline";

@@ -2,9 +2,8 @@
 import test_tabs { BrowserTab, css, open_blank_tab, open_tab }
 import ./reader {
   begin_study, fill, level_of, measure, measure_study, open_screen, open_with_reference, study_gap,
-  submit_misses, submit_to_study,
+  study_titles, submit_misses, submit_to_study,
 }
-import ./studies { study_titles }
 
 with test_tabs
 

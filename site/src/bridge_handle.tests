@@ -1,8 +1,7 @@
 // What fingers and mice may do to a bridge that isn't laid yet.
 import random { Rng }
 import test_tabs { BoundingBox, BrowserTab, css, open_blank_tab }
-import ./reader { begin_study, open_screen, submit_misses, submit_to_study }
-import ./studies { study_titles }
+import ./reader { begin_study, open_screen, study_titles, submit_misses, submit_to_study }
 
 with test_tabs
 

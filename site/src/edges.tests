@@ -1,9 +1,9 @@
 // What really lies along the patches' edges, read from screenshots. test/edges.sh runs this.
 import random { Rng }
 import test_tabs { BoundingBox, BrowserTab, browser_only, css, open_tab }
-import ./pixels { Screenshots, boxes }
 import ./reader { open_screen, set_colors }
 import ./scene { Layout }
+import ./screenshots { Screenshots, boxes }
 
 with test_tabs
 with Screenshots = process("../../support/screenshots.mjs")

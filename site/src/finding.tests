@@ -1,14 +1,7 @@
-import ./measurement { deal }
+import ./samples { deal_measurement, matches_missing_by }
 
 fn finding_for(plate: Plate, misses: [Int]) -> Finding {
-  matches = List.filled_by(misses.size, i => Match {
-    reference: 50,
-    chosen: 50 + misses[i],
-    is_swapped: i is 1 | 3 | 5,
-    is_at_end: false,
-  })
-
-  Finding.of_plate(plate, matches)
+  Finding.of_plate(plate, matches_missing_by(misses))
 }
 
 expect finding_for(:first_look, [30]).headline == "Yours is 30 steps lighter."
@@ -97,7 +90,7 @@ test "a reader who compares the two figures reaches the page's verdict" (tally: 
 }
 
 fn study_finding(misses: [Int]) -> Finding {
-  var measurement = deal("#b98a3e")
+  var measurement = deal_measurement("#b98a3e")
   while measurement.question() is some(asked) {
     measurement.apply(:submit(50 - asked.lowest + misses[asked.index]))
   }

@@ -1,9 +1,9 @@
 // Screenshots of the bridge's knob, which mustn't touch any paint. test/knob.sh runs these.
 import test_tabs { BrowserTab, browser_only, css, open_tab }
-import ./pixels { Screenshots, body_of, expect_true_paint }
 import ./plate { Plate }
 import ./reader { open_screen, open_with_reference, submit_misses }
 import ./scene { Layout }
+import ./screenshots { Screenshots, body_of, expect_true_paint }
 
 with test_tabs
 with Screenshots = process("../../support/screenshots.mjs")

@@ -1,5 +1,5 @@
 import test_tabs { css, open_tab }
-import ./reader { adjust, fill, measure, open_screen }
+import ./reader { adjust, fill, open_screen }
 
 test "the table and its download have each match as it was painted" with test_tabs {
   tab = open_tab("/")

@@ -1,4 +1,4 @@
-import test_tabs { BrowserTab, css, open_tab, role }
+import test_tabs { BrowserTab, css, open_tab }
 import ./plate { Plate }
 import ./reader {
   adjust, fill, level_of, look_while_sealed, look_while_study_is_sealed, open_screen, submit_misses,

@@ -1,13 +1,7 @@
-import ./scene { hex }
-
-const company = Scene { layout: :grounds, first: hex("#2f7fa6"), second: hex("#f7a41d") }
-
-pub fn deal(paint: Str, seed: Int = 1) -> Measurement {
-  Measurement(company, hex(paint), :lightness, seed)
-}
+import ./samples { deal_measurement }
 
 test "the matches come out once the sixth is in, each as it was on show" (seed: Int) {
-  var measurement = deal("#b98a3e", seed), shown = List<Int>()
+  var measurement = deal_measurement("#b98a3e", seed), shown = List<Int>()
   while measurement.question() is some(question) {
     measurement.apply(:lay_bridge)
     expect measurement.matches().is_empty() and not measurement.progress().is_bridged
@@ -22,7 +16,7 @@ test "the matches come out once the sixth is in, each as it was on show" (seed: 
 }
 
 test "a paint with just enough room gets sliders that stay on its scale" (seed: Int) {
-  for index, slider in deal("#313131", seed).sliders {
+  for index, slider in deal_measurement("#313131", seed).sliders {
     expect 15 <= slider.below <= 20 and 22 <= slider.above <= 79
     gap = slider.start - slider.below
     expect if index is 2 | 3 { gap >= 10 } else { gap <= -10 }

@@ -1,9 +1,9 @@
-import ./measurement { deal }
+import ./samples { deal_measurement }
 
 fn on_show(portfolio: Portfolio) -> Measurement { portfolio.open else panic("nothing is open") }
 
 fn finish(edit portfolio: Portfolio, paint: Str) {
-  portfolio.begin(deal(paint))
+  portfolio.begin(deal_measurement(paint))
   for _ in 0..6 { portfolio.submit(on_show(portfolio), 30) }
 
   portfolio.lay_bridge(on_show(portfolio))
@@ -11,7 +11,7 @@ fn finish(edit portfolio: Portfolio, paint: Str) {
 
 test "a match or a bridge that comes twice counts once, and an early bridge not at all" {
   var portfolio = Portfolio()
-  portfolio.begin(deal("#b98a3e"))
+  portfolio.begin(deal_measurement("#b98a3e"))
   for _ in 0..6 {
     seen = on_show(portfolio)
     portfolio.lay_bridge(seen)
@@ -31,7 +31,7 @@ test "taking back goes one match at a time, and leaves the portfolio as it was b
   var portfolio = Portfolio(), earlier = List<Portfolio>()
   finish(edit portfolio, "#93a061")
   portfolio.close(on_show(portfolio))
-  portfolio.begin(deal("#b98a3e"))
+  portfolio.begin(deal_measurement("#b98a3e"))
   for notch in [10, 44, 0, 30, 30, 25] {
     earlier.push(portfolio)
     portfolio.submit(on_show(portfolio), notch)
@@ -53,11 +53,11 @@ test "a tab that has fallen behind can't replace, close or abandon a newer measu
   finish(edit portfolio, "#b98a3e")
   stale = on_show(portfolio)
   portfolio.close(stale)
-  portfolio.begin(deal("#93a061"))
-  portfolio.begin(deal("#b98a3e"))
+  portfolio.begin(deal_measurement("#93a061"))
+  portfolio.begin(deal_measurement("#b98a3e"))
   portfolio.close(stale)
-  portfolio.abandon(deal("#b98a3e"))
-  expect portfolio.open == deal("#93a061")
+  portfolio.abandon(deal_measurement("#b98a3e"))
+  expect portfolio.open == deal_measurement("#93a061")
 }
 
 test "removing the latest study closes it, and doesn't free its number" {

@@ -165,3 +165,14 @@ pub fn look_while_study_is_sealed(answer: Int, look: fn(BrowserTab, Str)) {
   look(tab, "study-unbridged")
   tab.close()
 }
+
+pub fn study_titles(tab: BrowserTab) -> List<Text> {
+  open_screen(tab, "Your results")
+  tab.texts(css("article h3"))[4..]
+}
+
+pub fn csv_rows(tab: BrowserTab) -> List<Text> {
+  for control in ["Every match, with its colors", "Download as CSV"] { tab.click(control) }
+  text = tab.downloads()[0].text()
+  text.lines()[1..].map(line => Text(line))
+}

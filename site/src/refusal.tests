@@ -1,11 +1,10 @@
 import test_tabs { BrowserTab, css, open_tab }
-import ./reader { begin_study, fill, open_screen, set_colors, submit_to_study }
+import ./reader { begin_study, fill, open_screen, set_colors, study_titles, submit_to_study }
+import ./samples { ochres_company }
 import ./scene { hex }
-import ./studies { study_titles }
 
 fn in_ochres_company(paint: Str, axis: Axis) -> Text? {
-  company = Scene { layout: :grounds, first: hex("#2f7fa6"), second: hex("#f7a41d") }
-  Refusal.of(company, hex(paint), axis).map(it => it.sentence())
+  Refusal.of(ochres_company, hex(paint), axis).map(it => it.sentence())
 }
 
 expect in_ochres_company("#b98a3e", :blue_to_yellow) == "This paint can't go 20 steps yellower."

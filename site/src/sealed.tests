@@ -1,7 +1,7 @@
 // A hint needn't be words, so this compares screenshots. test/sealed.sh runs it.
 import test_tabs { BrowserTab, browser_only }
-import ./pixels { Screenshots, boxes, expect_true_paint, grown, paint }
 import ./reader { look_while_sealed }
+import ./screenshots { Screenshots, boxes, expect_true_paint, grown, paint }
 
 with test_tabs
 with Screenshots = process("../../support/screenshots.mjs")

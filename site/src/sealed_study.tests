@@ -1,7 +1,7 @@
 // What sealed.tests does for the plates, for a study. test/sealed_study.sh runs it.
 import test_tabs { browser_only }
-import ./pixels { Screenshots, boxes, expect_true_paint, grown }
 import ./reader { look_while_study_is_sealed }
+import ./screenshots { Screenshots, boxes, expect_true_paint, grown }
 
 with test_tabs
 with Screenshots = process("../../support/screenshots.mjs")

@@ -1,25 +1,15 @@
 // Measured studies, as they're kept in the results.
-import test_tabs { BrowserTab, css, open_tab }
+import test_tabs { css, open_tab }
 import ./reader {
-  begin_study, fill, keep_study, measure, measure_study, open_screen, submit_misses,
-  submit_to_study,
+  begin_study, csv_rows, fill, keep_study, measure, measure_study, open_screen, study_titles,
+  submit_misses, submit_to_study,
 }
+import ./samples { earlier_notebook }
 
 with test_tabs
 
 const eight_lighter = [9, -7, 8, -8, 7, -9]
 const no_plates = "None of the four plates is measured yet."
-
-pub fn study_titles(tab: BrowserTab) -> List<Text> {
-  open_screen(tab, "Your results")
-  tab.texts(css("article h3"))[4..]
-}
-
-pub fn csv_rows(tab: BrowserTab) -> List<Text> {
-  for control in ["Every match, with its colors", "Download as CSV"] { tab.click(control) }
-  text = tab.downloads()[0].text()
-  text.lines()[1..].map(line => Text(line))
-}
 
 test "studies follow the plates and keep their colors, until they're removed or erased" {
   tab = open_tab("/")
@@ -221,23 +211,6 @@ test "a browser that can't save still measures a study, whatever it couldn't rea
   keep_study(tab, "Moss", eight_lighter)
   expect study_titles(tab) == ["Study 1"] and not tab.is_visible(unread)
 }
-
-// The page saved this before it could measure studies.
-pub const earlier_notebook = [
-  `{"runs":[{"plate":"first_look","reference":47,"trials":[{"lowest":2,"start":6}],"submitted":[],`,
-  `"is_bridged":false},{"plate":"light_and_dark","reference":53,"trials":[{"lowest":5,"start":4},`,
-  `{"lowest":2,"start":8},{"lowest":12,"start":66},{"lowest":10,"start":71},`,
-  `{"lowest":23,"start":6},{"lowest":0,"start":5}],"submitted":[],"is_bridged":false},`,
-  `{"plate":"warm_and_cool","reference":49,"trials":[{"lowest":24,"start":12},`,
-  `{"lowest":17,"start":2},{"lowest":7,"start":71},{"lowest":13,"start":69},`,
-  `{"lowest":21,"start":4},{"lowest":16,"start":9}],"submitted":[],"is_bridged":false},`,
-  `{"plate":"stripes","reference":46,"trials":[{"lowest":24,"start":6},{"lowest":2,"start":11},`,
-  `{"lowest":14,"start":68},{"lowest":12,"start":67},{"lowest":21,"start":3},`,
-  `{"lowest":22,"start":3}],"submitted":[31,40],"is_bridged":false},`,
-  `{"plate":"shadow","reference":53,"trials":[{"lowest":2,"start":7},{"lowest":18,"start":11},`,
-  `{"lowest":5,"start":67},{"lowest":0,"start":66},{"lowest":1,"start":5},`,
-  `{"lowest":10,"start":6}],"submitted":[66,22,58,39,66,31],"is_bridged":true}]}`,
-].join("")
 
 test "results from before there were studies open as they were" {
   tab = open_tab("/")

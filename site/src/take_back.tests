@@ -1,9 +1,10 @@
 import test_tabs { BrowserTab, css, open_tab }
-import ./pixels { grown }
 import ./reader {
-  begin_study, fill, keep_study, measure, open_screen, submit_misses, submit_to_study,
+  begin_study, csv_rows, fill, keep_study, measure, open_screen, study_titles, submit_misses,
+  submit_to_study,
 }
-import ./studies { csv_rows, earlier_notebook, study_titles }
+import ./samples { earlier_notebook }
+import ./screenshots { grown }
 
 with test_tabs
 

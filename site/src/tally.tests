@@ -1,41 +1,34 @@
 import random
+import ./samples { matches_missing_by }
 
-// The tally of a reader who missed a reference of 50 by these amounts.
-fn missing_by(misses: [Int]) -> Tally {
-  matches = List.filled_by(misses.size, i => Match {
-    reference: 50,
-    chosen: 50 + misses[i],
-    is_swapped: i is 1 | 3 | 5,
-    is_at_end: false,
-  })
-
-  Tally.of(matches) else panic("a tally needs six misses")
+fn tally_for(misses: [Int]) -> Tally {
+  Tally.of(matches_missing_by(misses)) else panic("a tally needs six misses")
 }
 
 test "misses that turn round with the surroundings are an effect" {
-  tally = missing_by([12, -8, 10, -14, 11, -11])
+  tally = tally_for([12, -8, 10, -14, 11, -11])
   expect tally.pulls == [12, 8, 10, 14, 11, 11]
   expect tally.bias() == 11.0 and tally.scatter().is_near(2.236, 0.001)
   expect tally.verdict() == :usual_effect
-  expect missing_by([-12, 8, -10, 14, -11, 11]).verdict() == :reverse_effect
+  expect tally_for([-12, 8, -10, 14, -11, 11]).verdict() == :reverse_effect
 }
 
 test "a habit, a true eye and one wild miss are not effects" {
-  expect missing_by([15, 15, 15, 15, 15, 15]).verdict() == :no_claim
-  expect missing_by([0, 0, 0, 0, 0, 0]).verdict() == :no_claim
-  expect missing_by([40, -1, 1, -1, 1, -1]).verdict() == :no_claim
+  expect tally_for([15, 15, 15, 15, 15, 15]).verdict() == :no_claim
+  expect tally_for([0, 0, 0, 0, 0, 0]).verdict() == :no_claim
+  expect tally_for([40, -1, 1, -1, 1, -1]).verdict() == :no_claim
 }
 
 test "a bias that only equals the scatter isn't enough" {
-  tally = missing_by([4, -4, 2, -2, 0, 0])
+  tally = tally_for([4, -4, 2, -2, 0, 0])
   expect tally.bias() == 2.0 and tally.scatter() == 2.0
   expect tally.verdict() == :no_claim
-  expect missing_by([5, -4, 3, -2, 1, 0]).verdict() == :usual_effect
+  expect tally_for([5, -4, 3, -2, 1, 0]).verdict() == :usual_effect
 }
 
 test "a lean that only equals the scatter isn't steady" {
-  expect not missing_by([4, 4, 2, 2, 0, 0]).has_steady_lean()
-  expect missing_by([5, 4, 3, 2, 1, 0]).has_steady_lean()
+  expect not tally_for([4, 4, 2, 2, 0, 0]).has_steady_lean()
+  expect tally_for([5, 4, 3, 2, 1, 0]).has_steady_lean()
 }
 
 test "the figures follow their definitions, and agree with the verdict" (tally: Tally) {
@@ -54,7 +47,7 @@ test "chance passes about one time in 14, as the page says" {
   for _ in 0..14_000 {
     // Four dice make a guess that's near enough to a bell curve.
     guesses = List.filled_by(6, _ => List.filled_by(4, _ => rng.between(-10, 10)).sum())
-    if missing_by(guesses).verdict() != :no_claim { passes += 1 }
+    if tally_for(guesses).verdict() != :no_claim { passes += 1 }
   }
 
   expect 900 <= passes <= 1100
