@@ -1,8 +1,9 @@
 // A tab that's frozen, or away on another page, while another tab goes on.
 import test_tabs { BrowserTab, css, open_blank_tab, open_tab }
 import ./reader {
-  begin_study, fill, level_of, measure, measure_study, open_screen, open_with_reference, study_gap,
-  study_titles, submit_misses, submit_to_study,
+  begin_study, expect_sealed, fill, level_of, measure, measure_study, open_screen,
+  open_with_reference, replace_in_saved, start_over, study_gap, study_titles, submit_misses,
+  submit_to_study,
 }
 
 with test_tabs
@@ -20,13 +21,6 @@ fn use_every_tool(tab: BrowserTab) {
   tab.click("Show match 2")
   tab.type("Fade the surroundings", "100")
   tab.click("Show the true match")
-}
-
-fn expect_sealed(tab: BrowserTab) {
-  expect tab.attribute(css(".stage .surroundings"), "opacity") == "1"
-  expect tab.texts(css(".patch-labels p")) == ["A Reference", "B Yours"]
-  expect tab.value("Bridge") == "0" and tab.count(css(".bridge")) == 0
-  expect tab.is_visible("Take back")
 }
 
 test "a tab that slept on a plate's finding wakes to the new attempt, sealed" {
@@ -110,8 +104,7 @@ test "wherever a tab slept, a new attempt at any stage looks as it does after a 
   if is_study { begin_study(tab, "Ochre") } else { open_screen(tab, title) }
   play(tab, left_at, is_study)
   sleep_through(tab, other => {
-    open_screen(other, "Your results")
-    for button in ["Start over", "Erase everything"] { other.click(button) }
+    start_over(other)
     if is_study { begin_study(other, next) } else { open_screen(other, title) }
     play(other, found_at, is_study)
   })
@@ -132,8 +125,7 @@ test "a new deal that has the old one's slider and reference starts the slider o
   tab = open_with_reference(50)
   open_screen(tab, "Stripes")
   tab.click("lighter")
-  saved = tab.stored(:local, "notebook") else panic("nothing was saved")
-  tab.store(:local, "notebook", saved.replace(`"start":5}]}`, `"start":6}]}`))
+  replace_in_saved(tab, "notebook", `"start":5}]}`, `"start":6}]}`)
   expect tab.value("Your patch") == "5" and tab.is_disabled("They look the same")
 }
 

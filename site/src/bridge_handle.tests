@@ -1,7 +1,9 @@
 // What fingers and mice may do to a bridge that isn't laid yet.
 import random { Rng }
 import test_tabs { BoundingBox, BrowserTab, css, open_blank_tab }
-import ./reader { begin_study, open_screen, study_titles, submit_misses, submit_to_study }
+import ./reader {
+  begin_study, expect_sealed, open_screen, study_titles, submit_misses, submit_to_study,
+}
 
 with test_tabs
 
@@ -47,11 +49,6 @@ fn stroke(tab: BrowserTab, pointer: Pointer, from: Point, through: [Point] = [])
   }
 }
 
-fn expect_untouched(tab: BrowserTab) {
-  expect tab.value("Bridge") == "0" and tab.count(css(".bridge")) == 0
-  expect tab.is_visible("Take back")
-}
-
 // Scrolls the page to its top, or as near as leaves the knob in the window.
 fn scroll_back(tab: BrowserTab, window_height: Int) {
   tab.scroll_by(css(".lead"), 0.0, -2000.0)
@@ -71,7 +68,7 @@ test "a swipe up from patch B, from between the patches or from the knob only sc
     stroke(tab, :finger, from, [Point { ..from, y: from.y - 100.0 }])
     expect (tab.bounding_box(css("html")).y < page.y) == has_room
     expect has_room or down > 390
-    expect_untouched(tab)
+    expect_sealed(tab)
   }
 
   tab.reload()
@@ -91,7 +88,7 @@ test "a click or a tap on patch B or between the patches keeps no study" {
   for pointer in [Pointer.mouse, :finger] {
     for point in [center_of(tab, ".right-patch"), midway(tab)] {
       stroke(tab, pointer, point)
-      expect_untouched(tab)
+      expect_sealed(tab)
     }
   }
 

@@ -52,6 +52,28 @@ pub fn finish_every_plate(tab: BrowserTab) {
   measure(tab, :shadow, [15, -13, 10, -14, 14, -12])
 }
 
+pub fn start_over(tab: BrowserTab) {
+  open_screen(tab, "Your results")
+  for button in ["Start over", "Erase everything"] { tab.click(button) }
+}
+
+// The matches are all in, but nothing shows the answer, and the last can still be taken back.
+pub fn expect_sealed(tab: BrowserTab) {
+  expect tab.attribute(css(".stage .surroundings"), "opacity") == "1"
+  expect tab.texts(css(".patch-labels p")) == ["A Reference", "B Yours"]
+  expect tab.value("Bridge") == "0" and tab.count(css(".bridge")) == 0
+  expect tab.is_visible("Take back")
+}
+
+pub fn saved_text(tab: BrowserTab, key: Str) -> Text {
+  tab.stored(:local, key) else panic("nothing was saved")
+}
+
+// The page hears this as another tab's save.
+pub fn replace_in_saved(tab: BrowserTab, key: Str, from: Str, to: Str) {
+  tab.store(:local, key, saved_text(tab, key).replace(from, to))
+}
+
 // Opens the page in a new browser, where every plate has this reference, and the same sliders
 // whatever that is.
 pub fn open_with_reference(reference: Int) -> BrowserTab {

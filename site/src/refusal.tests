@@ -1,5 +1,7 @@
 import test_tabs { BrowserTab, css, open_tab }
-import ./reader { begin_study, fill, open_screen, set_colors, study_titles, submit_to_study }
+import ./reader {
+  begin_study, fill, open_screen, replace_in_saved, set_colors, study_titles, submit_to_study,
+}
 import ./samples { ochres_company }
 import ./scene { hex }
 
@@ -108,8 +110,7 @@ test "alike companies are refused until one of them or the layout changes" with 
 test "a study that was begun before it would be refused goes on, and is kept" with test_tabs {
   tab = open_tab("/")
   begin_study(tab, "Dusk")
-  saved = tab.stored(:local, "portfolio") else panic("nothing was saved")
-  tab.store(:local, "portfolio", saved.replace(`"floor"`, `"stripes"`))
+  replace_in_saved(tab, "portfolio", `"floor"`, `"stripes"`)
   tab.reload()
   open_screen(tab, "Studio")
   submit_to_study(tab, [9, -7, 8, -8, 7, -9])

@@ -1,6 +1,6 @@
 import test_tabs { css, open_tab }
 import ./plate { Plate }
-import ./reader { finish_every_plate, level_of, measure, open_screen, submit_misses }
+import ./reader { finish_every_plate, level_of, measure, open_screen, start_over, submit_misses }
 
 with test_tabs
 
@@ -148,8 +148,7 @@ test "starting over asks first, and then erases every plate" {
   tab.click("Start over")
   tab.press("escape")
   expect tab.count(css(".verdict")) == 1 and tab.count(css(".emblem svg")) == 1
-  tab.click("Start over")
-  tab.click("Erase everything")
+  start_over(tab)
   expect tab.is_visible("Can you make two colors match?")
   tab.reload()
   expect tab.count(css(".emblem svg")) == 0

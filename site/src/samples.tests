@@ -13,6 +13,9 @@ pub fn matches_missing_by(misses: [Int]) -> List<Match> {
   })
 }
 
+// Misses with a bias of 8 steps, a scatter of 1 and no lean.
+pub const eight_lighter = [9, -7, 8, -8, 7, -9]
+
 pub const ochres_company = Scene { layout: :grounds, first: hex("#2f7fa6"), second: hex("#f7a41d") }
 
 pub fn deal_measurement(paint: Str, seed: Int = 1) -> Measurement {

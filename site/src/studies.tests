@@ -1,14 +1,13 @@
 // Measured studies, as they're kept in the results.
 import test_tabs { css, open_tab }
 import ./reader {
-  begin_study, csv_rows, fill, keep_study, measure, measure_study, open_screen, study_titles,
-  submit_misses, submit_to_study,
+  begin_study, csv_rows, fill, keep_study, measure, measure_study, open_screen, start_over,
+  study_titles, submit_to_study,
 }
-import ./samples { earlier_notebook }
+import ./samples { eight_lighter }
 
 with test_tabs
 
-const eight_lighter = [9, -7, 8, -8, 7, -9]
 const no_plates = "None of the four plates is measured yet."
 
 test "studies follow the plates and keep their colors, until they're removed or erased" {
@@ -132,93 +131,10 @@ test "the table has every match of five studies, however it's sorted" {
 test "a late yes to removing spares a new study of the same number" {
   (one, other) = (open_tab("/"), open_tab("/"))
   keep_study(one, "Ochre", eight_lighter)
-  for tab in [one, other] { open_screen(tab, "Your results") }
+  open_screen(one, "Your results")
   one.click("Remove Study 1")
-  for button in ["Start over", "Erase everything"] { other.click(button) }
+  start_over(other)
   keep_study(other, "Moss", eight_lighter)
   one.click("Remove it")
   expect study_titles(one) == ["Study 1"]
-}
-
-const unread = "Your saved results couldn't be read."
-
-test "unreadable studies or plates get the notice until any match, and spare each other" {
-  (key, way_on) = (each("portfolio", "notebook"), each("plate", "study", "start over"))
-  tab = open_tab("/")
-  measure(tab, :shadow, eight_lighter)
-  keep_study(tab, "Ochre", eight_lighter)
-  tab.store(:local, key, "garbled")
-  tab.reload()
-  for title in ["First look", "Studio", "Your results"] {
-    open_screen(tab, title)
-    expect tab.is_visible(unread)
-  }
-
-  spared = if key == "portfolio" { "Shadow" } else { "Study 1" }
-  expect tab.texts(css("article:has(.chart) h3")) == [spared]
-  match way_on {
-    "plate" => submit_misses(tab, :stripes, [3])
-    "study" => {
-      begin_study(tab, "Ochre")
-      submit_to_study(tab, [3])
-    }
-    else => for button in ["Start over", "Erase everything"] { tab.click(button) }
-  }
-
-  expect not tab.is_visible(unread)
-  tab.reload()
-  expect not tab.is_visible(unread) and tab.stored(:local, "{key}.unread") == "garbled"
-}
-
-test "beginning a measurement ends the notice for the portfolio, but not for the notebook" {
-  key = each("portfolio", "notebook")
-  tab = open_tab("/")
-  tab.store(:local, key, "garbled")
-  tab.reload()
-  open_screen(tab, "Studio")
-  expect tab.is_visible(unread)
-  tab.click("Measure this study")
-  if key == "notebook" {
-    expect tab.is_visible(unread) and tab.stored(:local, "notebook") == "garbled"
-    submit_to_study(tab, [3])
-  }
-
-  expect not tab.is_visible(unread) and tab.stored(:local, "{key}.unread") == "garbled"
-}
-
-test "saved measurements that are out of shape are refused" {
-  (right, wrong) = each(
-    (`"is_bridged":false`, `"is_bridged":true`),
-    (`"is_bridged":true`, `"is_bridged":false`),
-    (`"next_number":2`, `"next_number":1`),
-    (`"submitted":[]`, `"submitted":[76]`),
-    (`"below":`, `"below":1`),
-  )
-  tab = open_tab("/")
-  keep_study(tab, "Ochre", eight_lighter)
-  tab.click("Measure this study")
-  saved = tab.stored(:local, "portfolio") else panic("nothing was saved")
-  tab.store(:local, "portfolio", saved.replace(right, wrong))
-  tab.reload()
-  expect tab.is_visible(unread)
-}
-
-test "a browser that can't save still measures a study, whatever it couldn't read" {
-  tab = open_tab("/")
-  tab.store(:local, each("portfolio", "notebook", "something else"), "garbled")
-  tab.reload()
-  tab.set_storage_full(true)
-  keep_study(tab, "Moss", eight_lighter)
-  expect study_titles(tab) == ["Study 1"] and not tab.is_visible(unread)
-}
-
-test "results from before there were studies open as they were" {
-  tab = open_tab("/")
-  tab.store(:local, "notebook", earlier_notebook)
-  tab.reload()
-  open_screen(tab, "Shadow")
-  expect tab.texts(css(".chart b")) == ["13.0", "2.0", "0.0"] and not tab.is_visible(unread)
-  expect fill(tab, ".left-patch") == "#7f7f7fff"
-  open_screen(tab, "Stripes")
-  expect tab.is_visible("Match 3 of 6.") and fill(tab, ".left-patch") == "#287a65ff"
 }

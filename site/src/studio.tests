@@ -1,5 +1,5 @@
 import test_tabs { BrowserTab, css, open_tab }
-import ./reader { fill, open_screen, submit_to_study }
+import ./reader { fill, open_screen, start_over, submit_to_study }
 
 with test_tabs
 
@@ -126,8 +126,7 @@ test "the scale outlasts an idea, other screens, a reload, measurements and star
   tab.type("Bridge", "100")
   tab.click("Back to the studio")
   expect scale_in(tab) == "green_to_red"
-  open_screen(tab, "Your results")
-  for button in ["Start over", "Erase everything"] { tab.click(button) }
+  start_over(tab)
   expect scale_in(tab) == "green_to_red"
 }
 
