@@ -1,6 +1,7 @@
-// What fingers and mice may do to a bridge that isn't laid yet.
+// What fingers and mice may do to a bridge.
 import random { Rng }
-import test_tabs { BoundingBox, BrowserTab, css, open_blank_tab }
+import test_tabs { BoundingBox, BrowserTab, css, open_blank_tab, open_tab }
+import ./plate { Plate }
 import ./reader {
   begin_study, expect_sealed, open_screen, study_titles, submit_misses, submit_to_study,
 }
@@ -32,21 +33,24 @@ fn open_touch_screen(across: Int, down: Int) -> BrowserTab {
 
 type Pointer = finger | mouse
 
-// Presses at the first point, goes through the rest and lets go.
-fn stroke(tab: BrowserTab, pointer: Pointer, from: Point, through: [Point] = []) {
+// Presses at the first point, and goes through the rest without letting go.
+fn hold(tab: BrowserTab, pointer: Pointer, from: Point, through: [Point]) {
   match pointer {
     :finger => {
       tab.finger_down(stage, from.x, from.y)
       for point in through { tab.finger_move(stage, point.x, point.y) }
-      tab.finger_up()
     }
     :mouse => {
       tab.point_at(stage, from.x, from.y)
       tab.pointer_down()
       for point in through { tab.point_at(stage, point.x, point.y) }
-      tab.pointer_up()
     }
   }
+}
+
+fn stroke(tab: BrowserTab, pointer: Pointer, from: Point, through: [Point] = []) {
+  hold(tab, pointer, from, through)
+  if pointer == :finger { tab.finger_up() } else { tab.pointer_up() }
 }
 
 // Scrolls the page to its top, or as near as leaves the knob in the window.
@@ -239,4 +243,50 @@ test "a click moves neither a bridge that's partway out nor the easel's" {
   stroke(tab, :mouse, center_of(tab, ".left-patch"), [center_of(tab, ".right-patch")])
   stroke(tab, :mouse, midway(tab))
   expect tab.value("Bridge") == "100"
+}
+
+test "a mouse drags the bridge from the center of one patch to the center of the other" {
+  tab = open_tab("/")
+  for plate in [Plate.first_look, :stripes, :shadow] {
+    submit_misses(tab, plate, List.filled(plate.match_count, 5))
+    (from, to) = (center_of(tab, ".left-patch"), center_of(tab, ".right-patch"))
+    stroke(tab, :mouse, from, [Point { ..from, x: to.x }])
+    bridge = tab.bounding_box(css(".bridge"))
+    start = bridge.x - tab.bounding_box(stage).x
+    expect start.is_near(from.x, 6.0) and (start + bridge.width).is_near(to.x, 6.0)
+    expect tab.count(css(".rgb")) == 2
+  }
+}
+
+test "the knob drags the bridge too, even by its lowest edge" {
+  set_time_limit(120s)
+  tab = open_tab("/")
+  tab.resize(each(1280, 390), 800)
+  for plate in [Plate.first_look, :stripes, :shadow] {
+    submit_misses(tab, plate, List.filled(plate.match_count, 5))
+    knob = center_of(tab, ".knob")
+    edge = Point { ..knob, y: knob.y + tab.bounding_box(css(".knob")).height / 2.0 }
+    stroke(tab, :mouse, edge, [Point { ..edge, x: 0.9 * tab.bounding_box(stage).width }])
+    expect tab.value("Bridge") == "100"
+  }
+}
+
+test "a finger that's interrupted halfway reveals nothing, and can go on" {
+  tab = open_tab("/")
+  tab.resize(390, 800)
+  submit_misses(tab, :first_look, [5])
+  halfway = Point { x: 180.0, y: 105.0 }
+  hold(tab, :finger, Point { x: 90.0, y: 105.0 }, [halfway])
+  tab.cancel_touch()
+  expect tab.count(css(".bridge")) == 1 and tab.count(css(".rgb")) == 0
+  stroke(tab, :finger, halfway, [Point { x: 290.0, y: 110.0 }])
+  expect tab.count(css(".rgb")) == 2
+}
+
+test "a mouse draws a study's bridge out and lands it in one drag" {
+  tab = open_tab("/")
+  begin_study(tab, "Coral")
+  submit_to_study(tab, [5, 5, 5, 5, 5, 5])
+  stroke(tab, :mouse, center_of(tab, ".left-patch"), [midway(tab), center_of(tab, ".right-patch")])
+  expect tab.count(css(".chart")) == 1
 }

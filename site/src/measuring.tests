@@ -1,5 +1,4 @@
 import test_tabs { BrowserTab, css, open_tab }
-import ./axis { Axis }
 import ./reader { begin_study, fill, measure_study, open_screen, study_gap, submit_to_study }
 
 with test_tabs
@@ -66,30 +65,11 @@ test "Coral gives up chroma to go lighter" {
     == ["To look like #ee5a52 between #ffd92e stripes, use #ff8b7e between #3730c9 stripes."]
 }
 
-test "a paint without room is refused, until the paint or the scale changes" {
-  tab = open_tab("/")
-  for (paint, axis, way) in [
-    ("Ochre", Axis.blue_to_yellow, "yellower"),
-    ("#303030", Axis.lightness, "darker"),
-    ("#ffffff", Axis.green_to_red, "greener"),
-  ] {
-    begin_study(tab, paint, axis)
-    expect tab.texts(css("main .alert")) == ["This paint can't go 20 steps {way}."]
-    expect tab.is_visible(easel)
-  }
-
-  if each(true, false) {
-    tab.type("Scale", "Lightness")
-  } else {
-    tab.type("Both patches", "#fefefe")
-  }
-
-  expect tab.count(css("main .alert")) == 0
-}
-
 test "a dark gray's sliders reach far enough, and its bias can pass the scale's end" {
   tab = open_tab("/")
-  begin_study(tab, "#313131")
+  open_screen(tab, "Studio")
+  tab.type("Both patches", "#313131")
+  tab.click("Measure this study")
   for index in 0..6 {
     last = tab.attribute("Your patch", "max") else panic("a slider has an end")
     tab.type("Your patch", last)

@@ -125,10 +125,10 @@ pub fn set_colors(tab: BrowserTab, paint: Str, first: Str, second: Str) {
   tab.type("Company 2", second)
 }
 
-// Starts from one of the studio's ideas, or from a paint such as "#313131".
+// `idea` is the title of one of the studio's ideas, such as "Ochre".
 pub fn begin_study(tab: BrowserTab, idea: Str, axis: Axis = :lightness) {
   open_screen(tab, "Studio")
-  if idea.starts_with("#") { tab.type("Both patches", idea) } else { tab.click(idea) }
+  tab.click(idea)
   tab.type("Scale", axis.title)
   tab.click("Measure this study")
 }

@@ -39,6 +39,27 @@ fn outcome(tab: BrowserTab) -> Text {
   alerts(tab).join(" ")
 }
 
+test "a paint without room is refused, until the paint or the scale changes" with test_tabs {
+  tab = open_studio()
+  for (paint, axis, way) in [
+    ("#b98a3e", Axis.blue_to_yellow, "yellower"),
+    ("#303030", Axis.lightness, "darker"),
+    ("#ffffff", Axis.green_to_red, "greener"),
+  ] {
+    tab.type("Both patches", paint)
+    tab.type("Scale", axis.title)
+    expect outcome(tab) == "This paint can't go 20 steps {way}."
+  }
+
+  if each(true, false) {
+    tab.type("Scale", "Lightness")
+  } else {
+    tab.type("Both patches", "#fefefe")
+  }
+
+  expect alerts(tab).is_empty()
+}
+
 test "Dusk is refused on grounds and in stripes, and starts in shadow" with test_tabs {
   tab = open_studio()
   for button in ["Dusk", each("On grounds", "In stripes")] { tab.click(button) }

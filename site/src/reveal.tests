@@ -93,54 +93,6 @@ test "the true match takes the place of the reader's, and gives it back" {
   expect fill(tab, ".right-patch") == chosen
 }
 
-test "a mouse drags the bridge from the center of one patch to the center of the other" {
-  tab = open_tab("/")
-  for plate in [Plate.first_look, :stripes, :shadow] {
-    submit_misses(tab, plate, List.filled(plate.match_count, 5))
-    stage = tab.bounding_box(css(".stage"))
-    (from, to) = (tab.bounding_box(css(".left-patch")), tab.bounding_box(css(".right-patch")))
-    y = from.y + from.height / 2.0 - stage.y
-    tab.point_at(css(".stage"), from.x + from.width / 2.0 - stage.x, y)
-    tab.pointer_down()
-    tab.point_at(css(".stage"), to.x + to.width / 2.0 - stage.x, y)
-    tab.pointer_up()
-    bridge = tab.bounding_box(css(".bridge"))
-    expect bridge.x.is_near(from.x + from.width / 2.0, 6.0)
-    expect (bridge.x + bridge.width).is_near(to.x + to.width / 2.0, 6.0)
-    expect tab.count(css(".rgb")) == 2
-  }
-}
-
-test "the knob drags the bridge too, even by its lowest edge" {
-  set_time_limit(120s)
-  tab = open_tab("/")
-  tab.resize(each(1280, 390), 800)
-  for plate in [Plate.first_look, :stripes, :shadow] {
-    submit_misses(tab, plate, List.filled(plate.match_count, 5))
-    (bench, knob) = (tab.bounding_box(css(".bench")), tab.bounding_box(css(".knob")))
-    y = knob.y + knob.height - bench.y
-    tab.point_at(css(".bench"), knob.x + knob.width / 2.0 - bench.x, y)
-    tab.pointer_down()
-    tab.point_at(css(".bench"), 0.9 * bench.width, y)
-    tab.pointer_up()
-    expect tab.value("Bridge") == "100"
-  }
-}
-
-test "a finger that's interrupted halfway reveals nothing, and can go on" {
-  tab = open_tab("/")
-  tab.resize(390, 800)
-  submit_misses(tab, :first_look, [5])
-  tab.finger_down(css(".stage"), 90.0, 105.0)
-  tab.finger_move(css(".stage"), 180.0, 105.0)
-  tab.cancel_touch()
-  expect tab.count(css(".bridge")) == 1 and tab.count(css(".rgb")) == 0
-  tab.finger_down(css(".stage"), 180.0, 105.0)
-  tab.finger_move(css(".stage"), 290.0, 110.0)
-  tab.finger_up()
-  expect tab.count(css(".rgb")) == 2
-}
-
 test "the keys alone make a match and lay its bridge" {
   tab = open_tab("/")
   tab.press_in("Your patch", "right")

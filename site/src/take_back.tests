@@ -268,20 +268,6 @@ test "a measurement that was saved before there was a button can have its slip t
   expect tab.is_visible("Your colors moved you 8.0 steps.") and study_titles(tab) == ["Study 3"]
 }
 
-test "a mouse draws a study's bridge out and lands it in one drag" {
-  tab = open_tab("/")
-  make_six(tab, "Studio")
-  stage = tab.bounding_box(css(".stage"))
-  tab.point_at(css(".stage"), 0.25 * stage.width, 0.5 * stage.height)
-  tab.pointer_down()
-  for across in [0.5, 0.75] {
-    tab.point_at(css(".stage"), across * stage.width, 0.5 * stage.height)
-  }
-
-  tab.pointer_up()
-  expect tab.count(css(".chart")) == 1
-}
-
 test "two quick presses take back two matches" {
   tab = open_tab("/")
   submit_misses(tab, :stripes, [5, -5, 5])
