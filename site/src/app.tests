@@ -1,6 +1,7 @@
 import test_tabs { css, open_tab }
 import ./reader {
-  begin_study, finish_every_plate, keep_study, measure, open_screen, submit_to_study,
+  begin_measurement, finish_every_plate, keep_measurement, measure, open_screen,
+  submit_to_measurement,
 }
 
 with test_tabs
@@ -24,10 +25,13 @@ test "a phone has room for a measurement, and for five studies in the results" {
   set_time_limit(240s)
   tab = open_tab("/")
   tab.resize(each(390, 340), 800)
-  for idea in ["Ochre", "Moss", "Mint", "Dusk"] { keep_study(tab, idea, [9, -7, 8, -8, 7, -9]) }
-  begin_study(tab, "Coral")
+  for idea in ["Ochre", "Moss", "Mint", "Dusk"] {
+    keep_measurement(tab, idea, [9, -7, 8, -8, 7, -9])
+  }
+
+  begin_measurement(tab, "Coral")
   for miss in [12, -12, 12, -12, 12, -12] {
-    submit_to_study(tab, [miss])
+    submit_to_measurement(tab, [miss])
     expect not tab.overflows_horizontally(css("html, main"))
   }
 

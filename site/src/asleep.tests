@@ -1,9 +1,9 @@
 // A tab that's frozen, or away on another page, while another tab goes on.
 import test_tabs { BrowserTab, css, open_blank_tab, open_tab }
 import ./reader {
-  begin_study, expect_sealed, fill, level_of, measure, measure_study, open_screen,
-  open_with_reference, replace_in_saved, start_over, study_gap, study_titles, submit_misses,
-  submit_to_study,
+  begin_measurement, expect_sealed, fill, gap_from_paint, kept_titles, level_of, measure,
+  measure_study, open_screen, open_with_reference, replace_in_saved, start_over, submit_misses,
+  submit_to_measurement,
 }
 
 with test_tabs
@@ -51,17 +51,17 @@ test "a tab that slept on one study's finding wakes to the next study, sealed" {
   sleep_through(tab, other => {
     open_screen(other, "Studio")
     other.click("Back to the studio")
-    begin_study(other, "Plum")
-    submit_to_study(other, [5, -5, 5, -5, 5, 12])
+    begin_measurement(other, "Plum")
+    submit_to_measurement(other, [5, -5, 5, -5, 5, 12])
   })
 
   expect_sealed(tab)
   expect fill(tab, ".left-patch") == "#94689cff" and fill(tab, ".left-ground") == "#d9c3cfff"
-  expect study_gap(tab) == 12 and study_titles(tab) == ["Study 1"]
+  expect gap_from_paint(tab) == 12 and kept_titles(tab) == ["Study 1"]
 }
 
 // The words, the controls and every paint of the picture.
-fn on_show(tab: BrowserTab) -> List<Text> {
+fn words_and_paints(tab: BrowserTab) -> List<Text> {
   parts = [
     (".left-patch", "fill"),
     (".right-patch", "fill"),
@@ -81,7 +81,12 @@ type Stage = untouched | midway | nudged | drawn_out | bridged
 fn play(tab: BrowserTab, stage: Stage, is_study: Bool) {
   if stage == :untouched { return }
   misses = [9, -7, 8, -8, 7, 14][..if stage == :midway { 2 } else { 6 }]
-  if is_study { submit_to_study(tab, misses) } else { submit_misses(tab, :light_and_dark, misses) }
+  if is_study {
+    submit_to_measurement(tab, misses)
+  } else {
+    submit_misses(tab, :light_and_dark, misses)
+  }
+
   match stage {
     :untouched | :midway => tab.click("lighter")
     :nudged => tab.type("Bridge", "4")
@@ -101,11 +106,11 @@ test "wherever a tab slept, a new attempt at any stage looks as it does after a 
   is_study = next != "Light and dark"
   title = if is_study { "Studio" } else { next }
   tab = open_with_reference(50)
-  if is_study { begin_study(tab, "Ochre") } else { open_screen(tab, title) }
+  if is_study { begin_measurement(tab, "Ochre") } else { open_screen(tab, title) }
   play(tab, left_at, is_study)
   sleep_through(tab, other => {
     start_over(other)
-    if is_study { begin_study(other, next) } else { open_screen(other, title) }
+    if is_study { begin_measurement(other, next) } else { open_screen(other, title) }
     play(other, found_at, is_study)
   })
 
@@ -115,10 +120,11 @@ test "wherever a tab slept, a new attempt at any stage looks as it does after a 
   is_told = is_replaced and [left_at, found_at].all(it => it is :untouched | :midway)
   expect tab.screen().contains(notice) == is_told
   usual = " The surroundings have changed sides. The reference hasn't changed at all."
-  woken = on_show(tab).map(it => it.replace(notice, if found_at == :midway { usual } else { "" }))
+  woken = words_and_paints(tab)
+    .map(it => it.replace(notice, if found_at == :midway { usual } else { "" }))
   tab.reload()
   open_screen(tab, title)
-  expect woken == on_show(tab)
+  expect woken == words_and_paints(tab)
 }
 
 test "a new deal that has the old one's slider and reference starts the slider over" {
@@ -133,14 +139,14 @@ test "a new deal that has the old one's slider and reference starts the slider o
 test "a finding whose bridge is unlaid again is sealed, and its tools are off when it's next laid" {
   tab = open_tab("/")
   submit_misses(tab, :light_and_dark, [12, -8, 10, -14, 11, 20])
-  (unseen, sealed) = (tab.stored(:local, "notebook"), on_show(tab))
+  (unseen, sealed) = (tab.stored(:local, "notebook"), words_and_paints(tab))
   tab.press("end")
-  laid = on_show(tab)
+  laid = words_and_paints(tab)
   use_every_tool(tab)
   tab.store(:local, "notebook", unseen)
-  expect on_show(tab) == sealed
+  expect words_and_paints(tab) == sealed
   tab.press_in("Bridge", "left")
-  expect on_show(tab) == sealed
+  expect words_and_paints(tab) == sealed
   tab.press("end")
-  expect on_show(tab) == laid
+  expect words_and_paints(tab) == laid
 }

@@ -3,7 +3,7 @@ import random { Rng }
 import test_tabs { BoundingBox, BrowserTab, css, open_blank_tab, open_tab }
 import ./plate { Plate }
 import ./reader {
-  begin_study, expect_sealed, open_screen, study_titles, submit_misses, submit_to_study,
+  begin_measurement, expect_sealed, kept_titles, open_screen, submit_misses, submit_to_measurement,
 }
 
 with test_tabs
@@ -87,8 +87,8 @@ test "a swipe up from patch B, from between the patches or from the knob only sc
 test "a click or a tap on patch B or between the patches keeps no study" {
   set_time_limit(120s)
   tab = open_touch_screen(1280, 800)
-  begin_study(tab, "Ochre")
-  submit_to_study(tab, [9, -7, 8, -8, 7, 14])
+  begin_measurement(tab, "Ochre")
+  submit_to_measurement(tab, [9, -7, 8, -8, 7, 14])
   for pointer in [Pointer.mouse, :finger] {
     for point in [center_of(tab, ".right-patch"), midway(tab)] {
       stroke(tab, pointer, point)
@@ -96,10 +96,10 @@ test "a click or a tap on patch B or between the patches keeps no study" {
     }
   }
 
-  expect study_titles(tab).is_empty()
+  expect kept_titles(tab).is_empty()
   open_screen(tab, "Studio")
   tab.click("Take back")
-  submit_to_study(tab, [-9])
+  submit_to_measurement(tab, [-9])
   if each(true, false) {
     stroke(tab, :mouse, center_of(tab, ".left-patch"), [center_of(tab, ".right-patch")])
   } else {
@@ -172,8 +172,8 @@ test "no gesture but a sideways drag of the knob or the bridge's end moves a bri
     :grounds => submit_misses(tab, :first_look, [5])
     :shadow => submit_misses(tab, :shadow, [5, 5, 5, 5, 5, 5])
     :study_in_stripes => {
-      begin_study(tab, "Coral")
-      submit_to_study(tab, [5, 5, 5, 5, 5, 5])
+      begin_measurement(tab, "Coral")
+      submit_to_measurement(tab, [5, 5, 5, 5, 5, 5])
     }
     :easel => open_screen(tab, "Studio")
   }
@@ -285,8 +285,8 @@ test "a finger that's interrupted halfway reveals nothing, and can go on" {
 
 test "a mouse draws a study's bridge out and lands it in one drag" {
   tab = open_tab("/")
-  begin_study(tab, "Coral")
-  submit_to_study(tab, [5, 5, 5, 5, 5, 5])
+  begin_measurement(tab, "Coral")
+  submit_to_measurement(tab, [5, 5, 5, 5, 5, 5])
   stroke(tab, :mouse, center_of(tab, ".left-patch"), [midway(tab), center_of(tab, ".right-patch")])
   expect tab.count(css(".chart")) == 1
 }

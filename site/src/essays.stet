@@ -35,7 +35,7 @@ pub table terms(plate: Plate) -> Terms {
   :shadow                        => Terms { culprit: "The shadow", effect: "the checker shadow illusion", usual_place: "in the shadow", swapped_place: "in the light" }
 }
 
-// Where a study's reference is in its first match, and where it is once they're swapped.
+// Where a study's paint is in a measurement's first match, and once the surroundings are swapped.
 pub fn study_places(scene: Scene) -> (Text, Text) {
   match scene.layout {
     :grounds => ("on {scene.first}", "on {scene.second}")

@@ -89,7 +89,7 @@ test "a reader who compares the two figures reaches the page's verdict" (tally: 
   expect (bias > scatter) == (tally.verdict() != :no_claim)
 }
 
-fn study_finding(misses: [Int]) -> Finding {
+fn finding_for_ochre(misses: [Int]) -> Finding {
   var measurement = deal_measurement("#b98a3e")
   while measurement.question() is some(asked) {
     measurement.apply(:submit(50 - asked.lowest + misses[asked.index]))
@@ -99,7 +99,7 @@ fn study_finding(misses: [Int]) -> Finding {
 }
 
 test "a study's effect has no usual way and no named illusion" {
-  expect study_finding([-9, 7, -8, 8, -7, 9]) == Finding {
+  expect finding_for_ochre([-9, 7, -8, 8, -7, 9]) == Finding {
     headline: "Your colors moved you 8.0 steps.",
     account: "With the reference on #2f7fa6, your matches were 9 steps darker, 8 steps darker and "
       + "7 steps darker. With it on #f7a41d, they were 7 steps lighter, 8 steps lighter and "
@@ -107,7 +107,7 @@ test "a study's effect has no usual way and no named illusion" {
     conclusion: "To you, the same paint looked darker on #2f7fa6.",
   }
 
-  expect study_finding([9, -7, 8, -8, 7, -9]).conclusion
+  expect finding_for_ochre([9, -7, 8, -8, 7, -9]).conclusion
     == "To you, the same paint looked lighter on #2f7fa6."
 }
 
@@ -115,7 +115,7 @@ test "a study with no effect gets the same blame as a plate" {
   for misses in [[0, 0, 0, 0, 0, 0], [9, 7, 8, 9, 8, 8], [9, 0, 8, 9, 7, 9], [4, -4, 2, -2, 0, 0]] {
     on_a_plate = finding_for(:shadow, misses)
     (blame, _) = on_a_plate.conclusion.cut_text(" This plate")
-    found = study_finding(misses)
+    found = finding_for_ochre(misses)
     expect found.headline == "No effect to claim here."
     expect found.conclusion == "{blame} Nothing is claimed for this company."
   }

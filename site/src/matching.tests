@@ -1,7 +1,8 @@
 import test_tabs { BrowserTab, css, open_tab }
 import ./plate { Plate }
 import ./reader {
-  adjust, fill, level_of, look_while_sealed, look_while_study_is_sealed, open_screen, submit_misses,
+  adjust, fill, level_of, look_while_measurement_is_sealed, look_while_plates_are_sealed,
+  open_screen, submit_misses,
 }
 
 with test_tabs
@@ -93,13 +94,13 @@ fn unseen_in(tab: BrowserTab, path: Str) -> List<Text> {
 test "no word, tooltip or label depends on the answer while it's sealed" {
   set_time_limit(240s)
   var when_right = Map<Text, (Text, List<Text>)>()
-  look_while_sealed(
+  look_while_plates_are_sealed(
     50,
     (tab, moment) => when_right[moment] = (tab.screen(), unseen_in(tab, "main")),
   )
   expect when_right.any((_, seen) => seen.1.has("aria-label=Your patch"))
   for reference in [51, 30] {
-    look_while_sealed(reference, (tab, moment) => {
+    look_while_plates_are_sealed(reference, (tab, moment) => {
       expect when_right.get(moment) == (tab.screen(), unseen_in(tab, "main"))
     })
   }
@@ -108,12 +109,12 @@ test "no word, tooltip or label depends on the answer while it's sealed" {
 test "no word, tooltip or label depends on a study's answer while it's sealed" {
   set_time_limit(120s)
   var when_right = Map<Text, (Text, List<Text>)>()
-  look_while_study_is_sealed(
+  look_while_measurement_is_sealed(
     30,
     (tab, moment) => when_right[moment] = (tab.screen(), unseen_in(tab, "main")),
   )
   for answer in [31, 22] {
-    look_while_study_is_sealed(answer, (tab, moment) => {
+    look_while_measurement_is_sealed(answer, (tab, moment) => {
       expect when_right.get(moment) == (tab.screen(), unseen_in(tab, "main"))
     })
   }

@@ -1,12 +1,14 @@
 import test_tabs { BrowserTab, css, open_tab }
-import ./reader { begin_study, fill, measure_study, open_screen, study_gap, submit_to_study }
+import ./reader {
+  begin_measurement, fill, gap_from_paint, measure_study, open_screen, submit_to_measurement,
+}
 
 with test_tabs
 
 const easel = "Make one color look like two."
 
 // The headline, the bias, the scatter, the lean and the advice.
-fn outcome(tab: BrowserTab) -> List<Text> { tab.texts(css("h2, .chart b, .advice")) }
+fn finding_in(tab: BrowserTab) -> List<Text> { tab.texts(css("h2, .chart b, .advice")) }
 
 test "Ochre gets the same advice when the studio is swapped and the reader leans" {
   tab = open_tab("/")
@@ -20,13 +22,13 @@ test "Ochre gets the same advice when the studio is swapped and the reader leans
     for index, miss in misses {
       expect fill(tab, ".left-patch") == "#b98a3eff"
       expect fill(tab, ".left-ground") == if index is 0 | 2 | 4 { "#2f7fa6ff" } else { "#f7a41dff" }
-      submit_to_study(tab, [miss])
+      submit_to_measurement(tab, [miss])
       expect tab.count(css(".rgb, .chart, .advice, .ideas")) == 0 and tab.is_visible("Abandon")
     }
 
     tab.type("Bridge", "100")
     sentence = "To look like #b98a3e on #2f7fa6, use #d09f52 on #f7a41d."
-    expect outcome(tab) == ["Your colors moved you 8.0 steps.", "8.0", "1.0", lean, sentence]
+    expect finding_in(tab) == ["Your colors moved you 8.0 steps.", "8.0", "1.0", lean, sentence]
     expect ["left-patch", "left-ground", "right-patch", "right-ground"].map(
       it => fill(tab, ".rest .{it}")
     ) == ["#b98a3eff", "#2f7fa6ff", "#d09f52ff", "#f7a41dff"]
@@ -41,7 +43,8 @@ test "Plum's half step rounds away from zero, and nothing calls it unusual" {
   tab = open_tab("/")
   measure_study(tab, "Plum", [-7, 6, -7, 6, -7, 6], :green_to_red)
   sentence = "To look like #94689c on #3a1a5c, use #896d9c on #d9c3cf."
-  expect outcome(tab) == ["Your colors moved you 6.5 steps.", "6.5", "0.0", "0.5 greener", sentence]
+  expect finding_in(tab)
+    == ["Your colors moved you 6.5 steps.", "6.5", "0.0", "0.5 greener", sentence]
   expect tab.texts(css(".ticks span")) == ["10 steps greener", "true", "10 steps redder"]
   expect tab.texts(css(".dot-key")) == ["Match", "Swapped, turned round"]
   expect not tab.screen().contains("usual")
@@ -54,7 +57,7 @@ test "Dusk gets a color to use only when the bias exceeds the scatter" {
   tab.click("Back to the studio")
   measure_study(tab, "Dusk", [4, -4, 2, -2, 0, 0], :blue_to_yellow)
   sentence = "These matches give no reason to change your paint."
-  expect outcome(tab) == ["No effect to claim here.", "2.0", "2.0", "0.0", sentence]
+  expect finding_in(tab) == ["No effect to claim here.", "2.0", "2.0", "0.0", sentence]
   expect tab.has_text(css(".rest"), "shaky matching") and tab.count(css(".rest .picture")) == 0
 }
 
@@ -74,9 +77,9 @@ test "a dark gray's sliders reach far enough, and its bias can pass the scale's 
     last = tab.attribute("Your patch", "max") else panic("a slider has an end")
     tab.type("Your patch", last)
     tab.click("lighter")
-    expect tab.value("Your patch") == last and study_gap(tab) >= 22
+    expect tab.value("Your patch") == last and gap_from_paint(tab) >= 22
     tab.type("Your patch", "0")
-    expect study_gap(tab) <= -15
+    expect gap_from_paint(tab) <= -15
     if index is 1 | 3 | 5 { tab.type("Your patch", last) }
     tab.click("They look the same")
   }
@@ -88,8 +91,8 @@ test "a dark gray's sliders reach far enough, and its bias can pass the scale's 
 
 test "a measurement holds the studio in every tab, until it's abandoned" {
   tab = open_tab("/")
-  begin_study(tab, "Ochre")
-  submit_to_study(tab, [9, -7, 8])
+  begin_measurement(tab, "Ochre")
+  submit_to_measurement(tab, [9, -7, 8])
   open_screen(tab, "Your results")
   expect tab.count(css(".picture, .chart, .advice, table")) == 0
   tab.reload()
@@ -102,7 +105,7 @@ test "a measurement holds the studio in every tab, until it's abandoned" {
 
   for button in ["Abandon", "Cancel"] { tab.click(button) }
   expect tab.is_visible("Match 4 of 6.")
-  if each(false, true) { submit_to_study(other, [-8, 7, -9]) }
+  if each(false, true) { submit_to_measurement(other, [-8, 7, -9]) }
   for button in ["Abandon", "Discard it"] { tab.click(button) }
   for either in [tab, other] {
     expect either.is_visible(easel) and either.value("Both patches") == "#b98a3e"
@@ -117,8 +120,8 @@ test "a measurement keeps its colors when another tab replaces the study" {
   open_screen(one, "Studio")
   one.click("Measure this study")
   other.click("Replace my colors")
-  submit_to_study(one, [9, -7, 8])
-  submit_to_study(other, [-8, 7, -9])
+  submit_to_measurement(one, [9, -7, 8])
+  submit_to_measurement(other, [-8, 7, -9])
   one.type("Bridge", "100")
   expect other.is_visible("To look like #808182 on #2f7fa6, use #959697 on #f7a41d.")
   one.click("Back to the studio")
@@ -127,8 +130,8 @@ test "a measurement keeps its colors when another tab replaces the study" {
 
 test "a late yes to abandoning spares a measurement that another tab has bridged" {
   (one, other) = (open_tab("/"), open_tab("/"))
-  begin_study(one, "Ochre")
-  submit_to_study(one, [9, -7, 8, -8, 7, -9])
+  begin_measurement(one, "Ochre")
+  submit_to_measurement(one, [9, -7, 8, -8, 7, -9])
   one.click("Abandon")
   open_screen(other, "Studio")
   other.type("Bridge", "100")
@@ -139,10 +142,10 @@ test "a late yes to abandoning spares a measurement that another tab has bridged
 test "each measurement of a study has the answer in new places" {
   tab = open_tab("/")
   rounds = List.filled_by(3, _ => {
-    begin_study(tab, "Ochre")
+    begin_measurement(tab, "Ochre")
     places = List.filled_by(6, _ => {
       tab.type("Your patch", "0")
-      place = -study_gap(tab)
+      place = -gap_from_paint(tab)
       tab.click("They look the same")
       place
     })

@@ -1,28 +1,30 @@
 import ./samples { deal_measurement }
 
-fn on_show(portfolio: Portfolio) -> Measurement { portfolio.open else panic("nothing is open") }
+fn open_measurement(portfolio: Portfolio) -> Measurement {
+  portfolio.open else panic("nothing is open")
+}
 
 fn finish(edit portfolio: Portfolio, paint: Str) {
   portfolio.begin(deal_measurement(paint))
-  for _ in 0..6 { portfolio.submit(on_show(portfolio), 30) }
+  for _ in 0..6 { portfolio.submit(open_measurement(portfolio), 30) }
 
-  portfolio.lay_bridge(on_show(portfolio))
+  portfolio.lay_bridge(open_measurement(portfolio))
 }
 
 test "a match or a bridge that comes twice counts once, and an early bridge not at all" {
   var portfolio = Portfolio()
   portfolio.begin(deal_measurement("#b98a3e"))
   for _ in 0..6 {
-    seen = on_show(portfolio)
+    seen = open_measurement(portfolio)
     portfolio.lay_bridge(seen)
     for notch in [30, 31] { portfolio.submit(seen, notch) }
     expect portfolio.kept.is_empty()
   }
 
-  complete = on_show(portfolio)
+  complete = open_measurement(portfolio)
   portfolio.lay_bridge(complete)
   portfolio.lay_bridge(complete)
-  portfolio.lay_bridge(on_show(portfolio))
+  portfolio.lay_bridge(open_measurement(portfolio))
   expect portfolio.kept.size == 1
     and portfolio.kept[0].run.progress().submitted == [30, 30, 30, 30, 30, 30]
 }
@@ -30,28 +32,28 @@ test "a match or a bridge that comes twice counts once, and an early bridge not 
 test "taking back goes one match at a time, and leaves the portfolio as it was before each" {
   var portfolio = Portfolio(), earlier = List<Portfolio>()
   finish(edit portfolio, "#93a061")
-  portfolio.close(on_show(portfolio))
+  portfolio.close(open_measurement(portfolio))
   portfolio.begin(deal_measurement("#b98a3e"))
   for notch in [10, 44, 0, 30, 30, 25] {
     earlier.push(portfolio)
-    portfolio.submit(on_show(portfolio), notch)
+    portfolio.submit(open_measurement(portfolio), notch)
   }
 
   for expected in reverse earlier {
     // The second press is from a tab that has fallen behind.
-    seen = on_show(portfolio)
+    seen = open_measurement(portfolio)
     for _ in 0..2 { portfolio.take_back(seen) }
     expect portfolio == expected
   }
 
-  portfolio.take_back(on_show(portfolio))
+  portfolio.take_back(open_measurement(portfolio))
   expect portfolio == earlier[0]
 }
 
 test "a tab that has fallen behind can't replace, close or abandon a newer measurement" {
   var portfolio = Portfolio()
   finish(edit portfolio, "#b98a3e")
-  stale = on_show(portfolio)
+  stale = open_measurement(portfolio)
   portfolio.close(stale)
   portfolio.begin(deal_measurement("#93a061"))
   portfolio.begin(deal_measurement("#b98a3e"))
@@ -93,8 +95,8 @@ const saved_portfolio = [
 
 test "a saved portfolio is read as it was, and written back unchanged" {
   portfolio = json.decode<Portfolio>(saved_portfolio)
-  expect on_show(portfolio).can_take_back()
-  expect on_show(portfolio).matches().map(it => it.miss()) == [-7, 6, -7, 6, -7, 6]
+  expect open_measurement(portfolio).can_take_back()
+  expect open_measurement(portfolio).matches().map(it => it.miss()) == [-7, 6, -7, 6, -7, 6]
   expect portfolio.kept[0].run.matches().map(it => it.miss()) == [9, -7, 8, -8, 7, -9]
   expect json.encode(portfolio) == saved_portfolio
 }

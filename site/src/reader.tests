@@ -88,9 +88,64 @@ pub fn open_with_reference(reference: Int) -> BrowserTab {
   tab
 }
 
+pub fn set_colors(tab: BrowserTab, paint: Str, first: Str, second: Str) {
+  tab.type("Both patches", paint)
+  tab.type("Company 1", first)
+  tab.type("Company 2", second)
+}
+
+// `idea` is the title of one of the studio's ideas, such as "Ochre".
+pub fn begin_measurement(tab: BrowserTab, idea: Str, axis: Axis = :lightness) {
+  open_screen(tab, "Studio")
+  tab.click(idea)
+  tab.type("Scale", axis.title)
+  tab.click("Measure this study")
+}
+
+// How many steps the reader's patch is from a measurement's reference.
+pub fn gap_from_paint(tab: BrowserTab, axis: Axis = :lightness) -> Int {
+  (paint, patch) = (hex(fill(tab, ".left-patch")), hex(fill(tab, ".right-patch")))
+  room = axis.room(paint)
+  for steps in -room.less..=room.more {
+    if axis.color(paint, steps) == patch { return steps }
+  }
+
+  panic("that color isn't on the study's scale")
+}
+
+pub fn submit_to_measurement(tab: BrowserTab, misses: [Int], axis: Axis = :lightness) {
+  for miss in misses {
+    tab.type("Your patch", "0")
+    tab.type("Your patch", "{miss - gap_from_paint(tab, axis)}")
+    tab.click("They look the same")
+  }
+}
+
+pub fn measure_study(tab: BrowserTab, idea: Str, misses: [Int], axis: Axis = :lightness) {
+  begin_measurement(tab, idea, axis)
+  submit_to_measurement(tab, misses, axis)
+  tab.type("Bridge", "100")
+}
+
+pub fn keep_measurement(tab: BrowserTab, idea: Str, misses: [Int]) {
+  measure_study(tab, idea, misses)
+  tab.click("Back to the studio")
+}
+
+pub fn kept_titles(tab: BrowserTab) -> List<Text> {
+  open_screen(tab, "Your results")
+  tab.texts(css("article h3"))[4..]
+}
+
+pub fn csv_rows(tab: BrowserTab) -> List<Text> {
+  for control in ["Every match, with its colors", "Download as CSV"] { tab.click(control) }
+  text = tab.downloads()[0].text()
+  text.lines()[1..].map(line => Text(line))
+}
+
 // Sets every patch to level 50, and calls `look` at each moment when the answer is still sealed.
 // The reader's steps don't depend on `reference`, so nothing else on the page may.
-pub fn look_while_sealed(reference: Int, look: fn(BrowserTab, Str)) {
+pub fn look_while_plates_are_sealed(reference: Int, look: fn(BrowserTab, Str)) {
   tab = open_with_reference(reference)
   for plate in Plate.all {
     open_screen(tab, plate.title)
@@ -119,66 +174,22 @@ pub fn look_while_sealed(reference: Int, look: fn(BrowserTab, Str)) {
   tab.close()
 }
 
-pub fn set_colors(tab: BrowserTab, paint: Str, first: Str, second: Str) {
-  tab.type("Both patches", paint)
-  tab.type("Company 1", first)
-  tab.type("Company 2", second)
-}
-
-// `idea` is the title of one of the studio's ideas, such as "Ochre".
-pub fn begin_study(tab: BrowserTab, idea: Str, axis: Axis = :lightness) {
-  open_screen(tab, "Studio")
-  tab.click(idea)
-  tab.type("Scale", axis.title)
-  tab.click("Measure this study")
-}
-
-// How many steps the reader's patch is from a study's reference.
-pub fn study_gap(tab: BrowserTab, axis: Axis = :lightness) -> Int {
-  (paint, patch) = (hex(fill(tab, ".left-patch")), hex(fill(tab, ".right-patch")))
-  room = axis.room(paint)
-  for steps in -room.less..=room.more {
-    if axis.color(paint, steps) == patch { return steps }
-  }
-
-  panic("that color isn't on the study's scale")
-}
-
-pub fn submit_to_study(tab: BrowserTab, misses: [Int], axis: Axis = :lightness) {
-  for miss in misses {
-    tab.type("Your patch", "0")
-    tab.type("Your patch", "{miss - study_gap(tab, axis)}")
-    tab.click("They look the same")
-  }
-}
-
-pub fn measure_study(tab: BrowserTab, idea: Str, misses: [Int], axis: Axis = :lightness) {
-  begin_study(tab, idea, axis)
-  submit_to_study(tab, misses, axis)
-  tab.type("Bridge", "100")
-}
-
-pub fn keep_study(tab: BrowserTab, idea: Str, misses: [Int]) {
-  measure_study(tab, idea, misses)
-  tab.click("Back to the studio")
-}
-
-// The same for a study. Here it's the sliders that differ: each has the answer at the notch
-// `answer`, and the reader sets it to 30.
-pub fn look_while_study_is_sealed(answer: Int, look: fn(BrowserTab, Str)) {
+// Sets each slider of a measurement to 30, and calls `look` at each moment when the answer is still
+// sealed. The paint is always the same, and every slider has it at the notch `answer`.
+pub fn look_while_measurement_is_sealed(answer: Int, look: fn(BrowserTab, Str)) {
   slider = "\{\"below\":{answer},\"above\":{60 - answer},\"start\":5\}"
   colors_chosen =
     `"scene":{"layout":"grounds","first":"#2f7fa6","second":"#f7a41d"},"paint":"#b98a3e"`
-  study = colors_chosen + `,"axis":"lightness","sliders":[` + List.filled(6, slider).join(",") + `]`
+  deal = colors_chosen + `,"axis":"lightness","sliders":[` + List.filled(6, slider).join(",") + `]`
   tab = open_blank_tab(browser: "answer-{answer}")
-  tab.store(:local, "portfolio", `{"open":{` + study + `},"kept":[],"next_number":1}`)
+  tab.store(:local, "portfolio", `{"open":{` + deal + `},"kept":[],"next_number":1}`)
   tab.visit("/")
   for number in 1..=6 {
     open_screen(tab, "Your results")
     look(tab, "study-{number}-results")
     open_screen(tab, "Studio")
     tab.type("Your patch", "30")
-    expect study_gap(tab) == 30 - answer
+    expect gap_from_paint(tab) == 30 - answer
     wait(1m)
     look(tab, "study-match-{number}")
     tab.click("They look the same")
@@ -186,15 +197,4 @@ pub fn look_while_study_is_sealed(answer: Int, look: fn(BrowserTab, Str)) {
 
   look(tab, "study-unbridged")
   tab.close()
-}
-
-pub fn study_titles(tab: BrowserTab) -> List<Text> {
-  open_screen(tab, "Your results")
-  tab.texts(css("article h3"))[4..]
-}
-
-pub fn csv_rows(tab: BrowserTab) -> List<Text> {
-  for control in ["Every match, with its colors", "Download as CSV"] { tab.click(control) }
-  text = tab.downloads()[0].text()
-  text.lines()[1..].map(line => Text(line))
 }

@@ -1,8 +1,8 @@
 import test_tabs { BrowserTab, css, open_tab }
 import ./plate { Plate }
 import ./reader {
-  begin_study, fill, keep_study, measure, open_screen, replace_in_saved, saved_text, start_over,
-  study_titles, submit_misses, submit_to_study,
+  begin_measurement, fill, keep_measurement, kept_titles, measure, open_screen, replace_in_saved,
+  saved_text, start_over, submit_misses, submit_to_measurement,
 }
 import ./samples { earlier_notebook, eight_lighter }
 import ./screen { screens }
@@ -152,7 +152,7 @@ test "unreadable studies or plates get the notice until any match, and spare eac
   (key, way_on) = (each("portfolio", "notebook"), each("plate", "study", "start over"))
   tab = open_tab("/")
   measure(tab, :shadow, eight_lighter)
-  keep_study(tab, "Ochre", eight_lighter)
+  keep_measurement(tab, "Ochre", eight_lighter)
   tab.store(:local, key, "garbled")
   tab.reload()
   for title in ["First look", "Studio", "Your results"] {
@@ -165,8 +165,8 @@ test "unreadable studies or plates get the notice until any match, and spare eac
   match way_on {
     "plate" => submit_misses(tab, :stripes, [3])
     "study" => {
-      begin_study(tab, "Ochre")
-      submit_to_study(tab, [3])
+      begin_measurement(tab, "Ochre")
+      submit_to_measurement(tab, [3])
     }
     else => start_over(tab)
   }
@@ -186,7 +186,7 @@ test "beginning a measurement ends the notice for the portfolio, but not for the
   tab.click("Measure this study")
   if key == "notebook" {
     expect tab.is_visible(unread) and tab.stored(:local, "notebook") == "garbled"
-    submit_to_study(tab, [3])
+    submit_to_measurement(tab, [3])
   }
 
   expect not tab.is_visible(unread) and tab.stored(:local, "{key}.unread") == "garbled"
@@ -201,7 +201,7 @@ test "saved measurements that are out of shape are refused" {
     (`"below":`, `"below":1`),
   )
   tab = open_tab("/")
-  keep_study(tab, "Ochre", eight_lighter)
+  keep_measurement(tab, "Ochre", eight_lighter)
   tab.click("Measure this study")
   replace_in_saved(tab, "portfolio", right, wrong)
   tab.reload()
@@ -213,8 +213,8 @@ test "a browser that can't save still measures a study, whatever it couldn't rea
   tab.store(:local, each("portfolio", "notebook", "something else"), "garbled")
   tab.reload()
   tab.set_storage_full(true)
-  keep_study(tab, "Moss", eight_lighter)
-  expect study_titles(tab) == ["Study 1"] and not tab.is_visible(unread)
+  keep_measurement(tab, "Moss", eight_lighter)
+  expect kept_titles(tab) == ["Study 1"] and not tab.is_visible(unread)
 }
 
 test "results from before there were studies open as they were" {

@@ -1,6 +1,7 @@
 import test_tabs { BrowserTab, css, open_tab }
 import ./reader {
-  begin_study, fill, open_screen, replace_in_saved, set_colors, study_titles, submit_to_study,
+  begin_measurement, fill, kept_titles, open_screen, replace_in_saved, set_colors,
+  submit_to_measurement,
 }
 import ./samples { ochres_company }
 import ./scene { hex }
@@ -32,7 +33,7 @@ fn open_studio() -> BrowserTab {
 fn alerts(tab: BrowserTab) -> List<Text> { tab.texts(css("main .alert")) }
 
 // Presses "Measure this study", and gives the refusal, or "starts".
-fn outcome(tab: BrowserTab) -> Text {
+fn try_to_measure(tab: BrowserTab) -> Text {
   tab.click("Measure this study")
   if tab.is_visible("Match 1 of 6.") { return "starts" }
   expect tab.is_visible("Make one color look like two.") and tab.stored(:local, "portfolio") is none
@@ -48,7 +49,7 @@ test "a paint without room is refused, until the paint or the scale changes" wit
   ] {
     tab.type("Both patches", paint)
     tab.type("Scale", axis.title)
-    expect outcome(tab) == "This paint can't go 20 steps {way}."
+    expect try_to_measure(tab) == "This paint can't go 20 steps {way}."
   }
 
   if each(true, false) {
@@ -63,9 +64,9 @@ test "a paint without room is refused, until the paint or the scale changes" wit
 test "Dusk is refused on grounds and in stripes, and starts in shadow" with test_tabs {
   tab = open_studio()
   for button in ["Dusk", each("On grounds", "In stripes")] { tab.click(button) }
-  expect outcome(tab) == near_first
+  expect try_to_measure(tab) == near_first
   tab.click("In shadow")
-  expect alerts(tab).is_empty() and outcome(tab) == "starts"
+  expect alerts(tab).is_empty() and try_to_measure(tab) == "starts"
 }
 
 test "a paint is refused by the first color along a patch's edge that it's close to"
@@ -83,7 +84,7 @@ test "a paint is refused by the first color along a patch's edge that it's close
   tab.click(layout)
   set_colors(tab, paint, first, second)
   if each(false, true) { tab.click("Swap sides") }
-  expect outcome(tab) == expected
+  expect try_to_measure(tab) == expected
 }
 
 test "companies that are close to each other are refused, except in shadow" with test_tabs {
@@ -97,7 +98,7 @@ test "companies that are close to each other are refused, except in shadow" with
   tab = open_studio()
   tab.click(layout)
   set_colors(tab, "#777777", first, second)
-  expect outcome(tab) == if are_close and layout != "In shadow" { alike } else { "starts" }
+  expect try_to_measure(tab) == if are_close and layout != "In shadow" { alike } else { "starts" }
 }
 
 test "a refusal goes when she changes what it was about, and otherwise stays" with test_tabs {
@@ -111,16 +112,16 @@ test "a refusal goes when she changes what it was about, and otherwise stays" wi
   )
   tab = open_studio()
   set_colors(tab, "#777777", "#777777", "#000000")
-  expect outcome(tab) == near_first
+  expect try_to_measure(tab) == near_first
   if setting.is_empty() { tab.click(control) } else { tab.type(control, setting) }
   expect alerts(tab).size == if stays { 1 } else { 0 }
-  expect outcome(tab) == near_first
+  expect try_to_measure(tab) == near_first
 }
 
 test "alike companies are refused until one of them or the layout changes" with test_tabs {
   tab = open_studio()
   set_colors(tab, "#777777", "#000000", "#000000")
-  expect outcome(tab) == alike
+  expect try_to_measure(tab) == alike
   tab.type("Both patches", "#808080")
   expect alerts(tab) == [alike]
   control = each("Company 1", "Company 2", "In shadow")
@@ -130,21 +131,21 @@ test "alike companies are refused until one of them or the layout changes" with 
 
 test "a study that was begun before it would be refused goes on, and is kept" with test_tabs {
   tab = open_tab("/")
-  begin_study(tab, "Dusk")
+  begin_measurement(tab, "Dusk")
   replace_in_saved(tab, "portfolio", `"floor"`, `"stripes"`)
   tab.reload()
   open_screen(tab, "Studio")
-  submit_to_study(tab, [9, -7, 8, -8, 7, -9])
+  submit_to_measurement(tab, [9, -7, 8, -8, 7, -9])
   tab.type("Bridge", "100")
   tab.reload()
-  expect study_titles(tab) == ["Study 1"] and fill(tab, "#study-1 .odd-stripes") == "#7a665cff"
+  expect kept_titles(tab) == ["Study 1"] and fill(tab, "#study-1 .odd-stripes") == "#7a665cff"
 }
 
 test "in shadow, Company 2 may equal Company 1 as the shadow darkens it" with test_tabs {
   tab = open_studio()
   tab.click("In shadow")
   set_colors(tab, "#999999", "#c0c0c0", "#606060")
-  expect outcome(tab) == "starts"
+  expect try_to_measure(tab) == "starts"
 }
 
 // #686868 is 3.28 units from #606060, though only 2.86 from #616161.
@@ -152,11 +153,11 @@ test "the shadow's halving rounds down, and a refusal returns with its choices" 
   tab = open_studio()
   tab.click("In shadow")
   set_colors(tab, "#676767", "#c1c1c1", "#ffffff")
-  expect outcome(tab) == near_first
+  expect try_to_measure(tab) == near_first
   tab.type("Both patches", "#686868")
   expect alerts(tab).is_empty()
   tab.type("Both patches", "#676767")
   expect alerts(tab) == [near_first]
   tab.type("Both patches", "#686868")
-  expect outcome(tab) == "starts"
+  expect try_to_measure(tab) == "starts"
 }

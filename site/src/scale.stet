@@ -5,7 +5,7 @@ import ./axis { Axis, Lab }
 
 pub type Level = Int where 0 <= it <= 100
 
-// The plates have scales of their own, and a study's runs `through` the reader's paint.
+// The plates have scales of their own, and a study's goes `through` the reader's paint.
 pub type Scale = gray | clay | jade | blue_to_yellow | through(paint: Color, axis: Axis)
 
 // The level of the paint that a scale runs through.

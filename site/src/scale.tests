@@ -7,7 +7,7 @@ expect rgb_text(colors.rgb(1, 20, 255)) == "R 1 G 20 B 255"
 expect Scale.gray.direction(-1) == "darker" and Scale.blue_to_yellow.direction(3) == "yellower"
 
 // Works back from sRGB to L* and b* by the textbook's formulas.
-fn measure(color: Color) -> (F64, F64) {
+fn lightness_and_yellowness(color: Color) -> (F64, F64) {
   light = [color.red(), color.green(), color.blue()].map(c => colors.srgb_to_linear(F64(c) / 255.0))
   y = compress(0.2225 * light[0] + 0.7169 * light[1] + 0.0606 * light[2])
   z = compress((0.0139 * light[0] + 0.0971 * light[1] + 0.7141 * light[2]) / 0.8251)
@@ -21,7 +21,7 @@ fn compress(ratio: F64) -> F64 {
 test "a step is one unit of CIELAB, to within half a step" {
   for scale in Plate.all.map(it => it.scale) {
     for level in 0..=100 {
-      (lightness, yellowness) = measure(scale.color(level))
+      (lightness, yellowness) = lightness_and_yellowness(scale.color(level))
       measured = if scale == :blue_to_yellow { yellowness + 50.0 } else { lightness }
       expect measured.is_near(F64(level), 0.5)
     }

@@ -1,6 +1,6 @@
 // A hint needn't be words, so this compares screenshots. test/sealed.sh runs it.
 import test_tabs { BrowserTab, browser_only }
-import ./reader { look_while_sealed }
+import ./reader { look_while_plates_are_sealed }
 import ./screenshots { Screenshots, boxes, expect_true_paint, grown, paint }
 
 with test_tabs
@@ -10,7 +10,7 @@ with Screenshots = process("../../support/screenshots.mjs")
 // how much that was. A new width for each look makes it paint the whole picture again.
 fn look_at_fresh_paint(reference: Int, look: fn(BrowserTab, Str)) {
   var width = 1280
-  look_while_sealed(reference, (tab, moment) => {
+  look_while_plates_are_sealed(reference, (tab, moment) => {
     width -= 2
     tab.resize(width, 800)
     look(tab, moment)

@@ -1,5 +1,5 @@
 import test_tabs { BrowserTab, css, open_tab }
-import ./reader { fill, open_screen, start_over, submit_to_study }
+import ./reader { fill, open_screen, start_over, submit_to_measurement }
 
 with test_tabs
 
@@ -122,7 +122,7 @@ test "the scale outlasts an idea, other screens, a reload, measurements and star
   }
 
   expect tab.texts(css(".adjuster button")) == ["greener", "redder"]
-  submit_to_study(tab, [-7, 6, -7, 6, -7, 6], :green_to_red)
+  submit_to_measurement(tab, [-7, 6, -7, 6, -7, 6], :green_to_red)
   tab.type("Bridge", "100")
   tab.click("Back to the studio")
   expect scale_in(tab) == "green_to_red"

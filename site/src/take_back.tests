@@ -1,7 +1,7 @@
 import test_tabs { BrowserTab, css, open_tab }
 import ./reader {
-  begin_study, csv_rows, fill, keep_study, measure, open_screen, study_titles, submit_misses,
-  submit_to_study,
+  begin_measurement, csv_rows, fill, keep_measurement, kept_titles, measure, open_screen,
+  submit_misses, submit_to_measurement,
 }
 import ./samples { earlier_notebook }
 import ./screenshots { grown }
@@ -9,7 +9,7 @@ import ./screenshots { grown }
 with test_tabs
 
 // The words, the slider and the picture of the match that's being asked.
-fn on_show(tab: BrowserTab) -> List<Text> {
+fn question_in(tab: BrowserTab) -> List<Text> {
   paints = [".left-patch", ".right-patch"].map(it => fill(tab, it))
   company = ["left-ground", "odd-stripes", "floor"]
     .filter(it => tab.count(css(".{it}")) > 0)
@@ -22,14 +22,14 @@ fn on_show(tab: BrowserTab) -> List<Text> {
 test "a slip is asked again as it first was, and counts nowhere" {
   tab = open_tab("/")
   submit_misses(tab, :light_and_dark, [12, -8])
-  third = on_show(tab)
+  third = question_in(tab)
   submit_misses(tab, :light_and_dark, [-20])
   tab.click("lighter")
   tab.click("Take back")
   expect tab.is_visible("Match 3 of 6.") and fill(tab, ".left-ground") == "#101010ff"
   expect tab.is_focused("Your patch") and tab.is_disabled("They look the same")
   tab.press("enter")
-  expect on_show(tab) == third
+  expect question_in(tab) == third
 
   measure(tab, :light_and_dark, [10, -14, 11, -11])
   expect tab.texts(css("h2, .chart b"))
@@ -48,14 +48,14 @@ test "each press goes back one match, as far as the first, and spares another pl
   submit_misses(tab, :stripes, [5, -5])
   open_screen(tab, "Shadow")
   asked = [9, -9, 9].map(miss => {
-    question = on_show(tab)
+    question = question_in(tab)
     submit_misses(tab, :shadow, [miss])
     question
   })
 
   for (number, shadow_side) in [(3, "left"), (2, "right"), (1, "left")] {
     tab.click("Take back")
-    expect tab.is_visible("Match {number} of 6.") and on_show(tab) == asked[number - 1]
+    expect tab.is_visible("Match {number} of 6.") and question_in(tab) == asked[number - 1]
     expect tab.attribute(css(".picture"), "aria-label")
       == "Two tiles of a checkered floor, the {shadow_side} one in shadow"
   }
@@ -68,15 +68,15 @@ test "each press goes back one match, as far as the first, and spares another pl
 
 test "a study's slip at the slider's end leaves no caveat, and doesn't sway the advice" {
   tab = open_tab("/")
-  begin_study(tab, "Plum", :green_to_red)
+  begin_measurement(tab, "Plum", :green_to_red)
   expect not tab.is_visible("Take back")
-  submit_to_study(tab, [-7, 6], :green_to_red)
-  third = on_show(tab)
+  submit_to_measurement(tab, [-7, 6], :green_to_red)
+  third = question_in(tab)
   tab.type("Your patch", "0")
   tab.click("They look the same")
   tab.click("Take back")
-  expect on_show(tab) == third and tab.is_focused("Your patch")
-  submit_to_study(tab, [-7, 6, -7, 6], :green_to_red)
+  expect question_in(tab) == third and tab.is_focused("Your patch")
+  submit_to_measurement(tab, [-7, 6, -7, 6], :green_to_red)
   tab.type("Bridge", "100")
   for title in ["Studio", "Your results"] {
     open_screen(tab, title)
@@ -118,7 +118,7 @@ test "on a phone the button keeps clear of the others, and moves nothing" {
   tab = open_tab("/")
   tab.resize(390, 800)
   is_study = each(false, true)
-  if is_study { begin_study(tab, "Ochre") } else { open_screen(tab, "Stripes") }
+  if is_study { begin_measurement(tab, "Ochre") } else { open_screen(tab, "Stripes") }
   parts = [".picture", "#your-patch", ".bench .primary"]
   at_first = parts.map(it => tab.bounding_box(css(it)))
   for button in ["lighter", "They look the same"] { tab.click(button) }
@@ -138,30 +138,32 @@ test "on a phone the button keeps clear of the others, and moves nothing" {
 
 test "a study's last match is taken back, and uses up no number" {
   tab = open_tab("/")
-  begin_study(tab, "Ochre")
-  submit_to_study(tab, [9, -7, 8, -8, 7])
-  sixth = on_show(tab)
-  submit_to_study(tab, [14])
+  begin_measurement(tab, "Ochre")
+  submit_to_measurement(tab, [9, -7, 8, -8, 7])
+  sixth = question_in(tab)
+  submit_to_measurement(tab, [14])
   tab.click("Take back")
-  expect tab.is_visible("Match 6 of 6.") and on_show(tab) == sixth and tab.is_focused("Your patch")
+  expect tab.is_visible("Match 6 of 6.")
+    and question_in(tab) == sixth
+    and tab.is_focused("Your patch")
   expect fill(tab, ".left-patch") == "#b98a3eff" and fill(tab, ".left-ground") == "#f7a41dff"
-  submit_to_study(tab, [-9])
+  submit_to_measurement(tab, [-9])
   tab.type("Bridge", "100")
   expect tab.texts(css("h2, .advice")) == [
     "Your colors moved you 8.0 steps.",
     "To look like #b98a3e on #2f7fa6, use #d09f52 on #f7a41d.",
   ]
-  expect study_titles(tab) == ["Study 1"]
+  expect kept_titles(tab) == ["Study 1"]
 }
 
 test "the first look's only match is taken back" {
   tab = open_tab("/")
-  first = on_show(tab)
+  first = question_in(tab)
   submit_misses(tab, :first_look, [-15])
   tab.click("Take back")
   expect tab.is_focused("Your patch") and not tab.is_visible("Take back")
   tab.reload()
-  expect on_show(tab) == first
+  expect question_in(tab) == first
   measure(tab, :first_look, [8])
   expect tab.is_visible("Yours is 8 steps lighter.")
   open_screen(tab, "Your results")
@@ -171,15 +173,16 @@ test "the first look's only match is taken back" {
 test "two tabs take turns at a study's matches, and spare a kept study and a plate" {
   (one, other) = (open_tab("/"), open_tab("/"))
   submit_misses(one, :stripes, [5])
-  keep_study(one, "Moss", [9, -7, 8, -8, 7, -9])
+  keep_measurement(one, "Moss", [9, -7, 8, -8, 7, -9])
   open_screen(other, "Your results")
   results = other.screen()
-  begin_study(one, "Ochre")
-  submit_to_study(one, [9, -7, 8, -8, 7, 14])
+  begin_measurement(one, "Ochre")
+  submit_to_measurement(one, [9, -7, 8, -8, 7, 14])
   open_screen(other, "Studio")
   for (tab, number) in [(other, 6), (one, 5), (other, 4)] {
     tab.click("Take back")
-    expect one.is_visible("Match {number} of 6.") and on_show(one)[..3] == on_show(other)[..3]
+    expect one.is_visible("Match {number} of 6.")
+      and question_in(one)[..3] == question_in(other)[..3]
   }
 
   other.reload()
@@ -191,7 +194,7 @@ test "two tabs take turns at a study's matches, and spare a kept study and a pla
 
 // Makes every match of "Stripes", or of a study in the "Studio".
 fn make_six(tab: BrowserTab, title: Str) {
-  if title == "Studio" { begin_study(tab, "Coral") } else { open_screen(tab, title) }
+  if title == "Studio" { begin_measurement(tab, "Coral") } else { open_screen(tab, title) }
   for _ in 0..6 {
     for button in ["lighter", "They look the same"] { tab.click(button) }
   }
@@ -263,9 +266,9 @@ test "a measurement that was saved before there was a button can have its slip t
   open_screen(tab, "Studio")
   tab.click("Take back")
   expect tab.is_visible("Match 3 of 6.") and tab.value("Your patch") == "55"
-  submit_to_study(tab, [8, -8, 7, -9])
+  submit_to_measurement(tab, [8, -8, 7, -9])
   tab.type("Bridge", "100")
-  expect tab.is_visible("Your colors moved you 8.0 steps.") and study_titles(tab) == ["Study 3"]
+  expect tab.is_visible("Your colors moved you 8.0 steps.") and kept_titles(tab) == ["Study 3"]
 }
 
 test "two quick presses take back two matches" {

@@ -38,7 +38,7 @@ pub fn Tally.of_measurement(measurement: Measurement) -> Tally {
     result.misses()[i] == made.chosen - made.reference
   }
 
-  Tally.of(measurement.matches()) else panic("a complete study has six matches")
+  Tally.of(measurement.matches()) else panic("a complete measurement has six matches")
 }
 
 pub fn Tally.misses(self) -> [Int; 6] {

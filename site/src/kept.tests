@@ -1,8 +1,8 @@
-// Measured studies, as they're kept in the results.
+// Measurements, as they're kept in the results.
 import test_tabs { css, open_tab }
 import ./reader {
-  begin_study, csv_rows, fill, keep_study, measure, measure_study, open_screen, start_over,
-  study_titles, submit_to_study,
+  begin_measurement, csv_rows, fill, keep_measurement, kept_titles, measure, measure_study,
+  open_screen, start_over, submit_to_measurement,
 }
 import ./samples { eight_lighter }
 
@@ -13,11 +13,11 @@ const no_plates = "None of the four plates is measured yet."
 test "studies follow the plates and keep their colors, until they're removed or erased" {
   tab = open_tab("/")
   measure(tab, :light_and_dark, [12, -8, 10, -14, 11, -11])
-  keep_study(tab, "Ochre", eight_lighter)
-  keep_study(tab, "Ochre", [14, -2, 13, -3, 12, -4])
+  keep_measurement(tab, "Ochre", eight_lighter)
+  keep_measurement(tab, "Ochre", [14, -2, 13, -3, 12, -4])
   tab.click("Moss")
   tab.reload()
-  expect study_titles(tab) == ["Study 1", "Study 2"]
+  expect kept_titles(tab) == ["Study 1", "Study 2"]
   expect tab.texts(css(".summary > *")) == [
     "The surroundings fooled you on 1 of 1 plate.",
     "The grounds moved you 11.0 steps, against a scatter of 2.2.",
@@ -39,32 +39,32 @@ test "studies follow the plates and keep their colors, until they're removed or 
   expect rows[17].starts_with("Study 2,6,on #f7a41d,#b98a3e,")
 
   for button in ["Remove Study 1", "Cancel"] { tab.click(button) }
-  expect study_titles(tab) == ["Study 1", "Study 2"]
+  expect kept_titles(tab) == ["Study 1", "Study 2"]
   for button in ["Remove Study 1", "Remove it"] { tab.click(button) }
   expect tab.count(css("tbody tr")) == 12
-  keep_study(tab, "Moss", eight_lighter)
+  keep_measurement(tab, "Moss", eight_lighter)
   tab.click("Measure this study")
-  expect study_titles(tab) == ["Study 2", "Study 3"]
+  expect kept_titles(tab) == ["Study 2", "Study 3"]
 
   tab.click("Start over")
   expect tab.has_text(css("dialog"), "erases your measured studies too, with any unfinished one")
   tab.click("Erase everything")
-  expect study_titles(tab).is_empty()
+  expect kept_titles(tab).is_empty()
   open_screen(tab, "Studio")
   expect tab.value("Both patches") == "#93a061"
-  keep_study(tab, "Moss", eight_lighter)
-  expect study_titles(tab) == ["Study 1"]
+  keep_measurement(tab, "Moss", eight_lighter)
+  expect kept_titles(tab) == ["Study 1"]
 }
 
 test "a study gets its card and its number only from its bridge" {
   tab = open_tab("/")
-  begin_study(tab, "Ochre")
-  submit_to_study(tab, eight_lighter)
-  expect study_titles(tab).is_empty() and tab.count(css("table")) == 0
+  begin_measurement(tab, "Ochre")
+  submit_to_measurement(tab, eight_lighter)
+  expect kept_titles(tab).is_empty() and tab.count(css("table")) == 0
   open_screen(tab, "Studio")
   for button in ["Abandon", "Discard it"] { tab.click(button) }
   measure_study(tab, "Plum", [4, -4, 2, -2, 0, 0], :green_to_red)
-  expect study_titles(tab) == ["Study 1"] and tab.is_visible(no_plates)
+  expect kept_titles(tab) == ["Study 1"] and tab.is_visible(no_plates)
   expect tab.texts(css("#study-1 :is(header p, .ticks, .verdict, .advice)")) == [
     "Green to red",
     "10 steps greener true 10 steps redder",
@@ -76,11 +76,11 @@ test "a study gets its card and its number only from its bridge" {
 test "with no plate measured, the headline says whether a study is kept" {
   tab = open_tab("/")
   measure(tab, :first_look, [8])
-  keep_study(tab, "Ochre", eight_lighter)
+  keep_measurement(tab, "Ochre", eight_lighter)
 
   // Its card stays while the same colors are measured again.
   tab.click("Measure this study")
-  expect study_titles(tab) == ["Study 1"] and tab.texts(css("h2")) == [no_plates]
+  expect kept_titles(tab) == ["Study 1"] and tab.texts(css("h2")) == [no_plates]
   for button in ["Remove Study 1", "Remove it"] { tab.click(button) }
   expect tab.texts(css(".summary h2")) == ["Nothing is measured yet."]
 }
@@ -120,7 +120,7 @@ test "the charts' shared axis has room for a study's misses" {
 test "the table has every match of five studies, however it's sorted" {
   set_time_limit(120s)
   tab = open_tab("/")
-  for _ in 0..5 { keep_study(tab, "Coral", eight_lighter) }
+  for _ in 0..5 { keep_measurement(tab, "Coral", eight_lighter) }
   open_screen(tab, "Your results")
   expect csv_rows(tab).size == 30 and tab.count(css("tbody tr")) == 30
   tab.click("Yours was")
@@ -130,11 +130,11 @@ test "the table has every match of five studies, however it's sorted" {
 
 test "a late yes to removing spares a new study of the same number" {
   (one, other) = (open_tab("/"), open_tab("/"))
-  keep_study(one, "Ochre", eight_lighter)
+  keep_measurement(one, "Ochre", eight_lighter)
   open_screen(one, "Your results")
   one.click("Remove Study 1")
   start_over(other)
-  keep_study(other, "Moss", eight_lighter)
+  keep_measurement(other, "Moss", eight_lighter)
   one.click("Remove it")
-  expect study_titles(one) == ["Study 1"]
+  expect kept_titles(one) == ["Study 1"]
 }

@@ -1,6 +1,6 @@
-// What sealed.tests does for the plates, for a study. test/sealed_study.sh runs it.
+// What sealed.tests does for the plates, for a measurement. test/sealed_measurement.sh runs it.
 import test_tabs { browser_only }
-import ./reader { look_while_study_is_sealed }
+import ./reader { look_while_measurement_is_sealed }
 import ./screenshots { Screenshots, boxes, expect_true_paint, grown }
 
 with test_tabs
@@ -13,7 +13,7 @@ test "no pixel but the reader's own patch depends on a study's answer while it's
   // This reader is exactly right, then one step under, and then well over.
   for answer in [30, 31, 22] {
     var width = 1280
-    look_while_study_is_sealed(answer, (tab, moment) => {
+    look_while_measurement_is_sealed(answer, (tab, moment) => {
       width -= 2
       tab.resize(width, 800)
       shot = "answer-{answer}-{moment}"
